@@ -1,0 +1,18 @@
+# Notes
+
+## Open questions about the spec
+- **Should the least-waiting order also meet deadlines?** The spec names them as separate ways to
+  order, and asks for "the lowest possible weighted total". So that order ignores deadlines and
+  lists the stops that it makes late, and the deadline order ignores weights.
+- **Which order is wanted when several meet the deadlines?** One that finishes soonest.
+- **Which way does a plain sweep go first?** To the nearer end, which makes it the shorter sweep.
+- **Does the traveler come back?** No. A route ends at its last stop.
+
+## Rules that must always hold
+1. Every stop is served exactly once.
+2. An arrival time is exactly the distance traveled until then.
+3. No order has a lower weighted total than the least-waiting order.
+4. An order that's returned to meet deadlines meets them all.
+5. Deadlines are declared impossible only when no order meets them all.
+6. The traveler never passes a stop without serving it, and turns only where the route says.
+7. A number that's too large is refused, and never gives a wrong answer.
