@@ -1,0 +1,55 @@
+// Works out what happens when stops are served in a given order.
+import ./stop { Direction, Entry, Stop, direction_between, distance_between }
+
+pub data Visit {
+  // Where the stop is in the list that the caller passed.
+  index: Size,
+  stop: Stop,
+  arrival: Int,
+}
+
+pub fn Visit.is_late(self) -> Bool { @stop.deadline is some(deadline) and @arrival > deadline }
+
+pub data Route {
+  // The stops in the order that they're served.
+  visits: List<Visit>,
+  // The positions where the traveler turns around, in order. The start and the end aren't turns.
+  turns: List<Int>,
+  // The whole distance traveled, which is also when the last stop is served.
+  distance: Int,
+  // The sum of each stop's weight times its arrival.
+  waiting: i128,
+}
+
+// Returns the stops' indexes in the order that they're served.
+pub fn Route.order(self) -> List<Size> { @visits.map(visit => visit.index) }
+
+// Returns the visits that miss their deadlines.
+pub fn Route.late(self) -> List<Visit> { @visits.filter(visit => visit.is_late()) }
+
+// Goes straight from each stop to the next. The distance has to fit in an Int, and so does the sum
+// of the weights.
+pub fn travel(start: Int, order: [Entry]) -> Route {
+  var visits = List<Visit>(), position = start, time = 0, waiting = i128(0)
+  visits.reserve(order.size)
+  for entry in order {
+    time += distance_between(position, entry.stop.position)
+    position = entry.stop.position
+    waiting += i128(entry.stop.weight) * time
+    visits.push(Visit { index: entry.index, stop: entry.stop, arrival: time })
+  }
+
+  Route { visits, turns: turning_points(start, order), distance: time, waiting }
+}
+
+fn turning_points(start: Int, order: [Entry]) -> List<Int> {
+  var turns = List<Int>(), position = start, heading: Direction? = none
+  for entry in order {
+    direction = direction_between(position, entry.stop.position) else continue
+    if heading == direction.opposite { turns.push(position) }
+    heading = direction
+    position = entry.stop.position
+  }
+
+  turns
+}
