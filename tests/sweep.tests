@@ -1,0 +1,44 @@
+import linestops { Direction, Stop, sweep }
+import ./model { Near, Sample, at, expect_truthful, stops_of }
+
+test "a sweep goes to the nearer end first" {
+  route = sweep(at([14, 3, 11, 8]), 10)
+  expect route.order() == [2, 0, 3, 1]
+  expect route.visits.map(visit => visit.arrival) == [1, 4, 10, 15]
+  expect route.turns == [14]
+}
+
+test "a sweep goes down first if the ends are equally far" {
+  expect sweep(at([2, -2]), 0).order() == [1, 0]
+}
+
+test "a sweep sets out the way that it's told" {
+  expect sweep(at([14, 3, 11, 8]), 10, :down).order() == [3, 1, 2, 0]
+  expect sweep(at([12, 11]), 10, :down).turns == []
+}
+
+test "stops at the start come first, and those that share a position keep their order" {
+  expect sweep(at([-1, 5, 0, -1, 5, 0]), 0).order() == [2, 5, 0, 3, 1, 4]
+}
+
+test "a sweep is truthful, and turns at most once" (
+  samples: List<Sample>,
+  start: Near,
+  first: Direction?,
+) {
+  stops = stops_of(samples)
+  route = sweep(stops, start, first)
+  expect_truthful(route, stops, start)
+  expect route.turns.size <= 1
+}
+
+test "numbers are accepted right up to what an Int holds" {
+  most = Int.max_value()
+  expect sweep([Stop { position: most / 2, weight: most }], 0).waiting == i128(most / 2) * most
+  expect sweep(at([most, most - 3]), most - 1).distance == 4
+  expect sweep(at([Int.min_value()]), Int.min_value() + 1).distance == 1
+
+  expect sweep(at([most / 2, -1]), 0) fails :distances
+  expect sweep(at([Int.min_value()]), most) fails :distances
+  expect sweep([Stop { position: 1, weight: most }, Stop { position: 2 }], 0) fails :weights
+}
