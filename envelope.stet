@@ -10,7 +10,9 @@ pub fn Line.at(self, x: Int) -> i128 { @intercept + i128(@slope) * x }
 data Piece { line: Line, from: i128 }
 
 // The first piece begins at 0. Each one after it begins later, and has a smaller slope.
-pub type Envelope { pieces: List<Piece> = [] }
+pub type Envelope { pieces: List<Piece> }
+
+pub fn Envelope.new() -> Envelope { Envelope { pieces: [] } }
 
 // Lines have to be added in order of falling slope. It takes constant time on average.
 pub fn Envelope.add(edit self, line: Line) {

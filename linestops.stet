@@ -5,6 +5,7 @@ pub module
 import ./route { travel }
 import ./stop
 import ./track { Track }
+import ./waiting { least_waiting_order }
 
 pub type Stop = stop.Stop
 pub type Weight = stop.Weight
@@ -13,9 +14,29 @@ pub type Route = route.Route
 pub type Visit = route.Visit
 pub type TooLarge = track.TooLarge
 
+// A route, beside the plain sweep of the same stops.
+pub data Plan { route: Route, sweep: Route }
+
+// How much less weighted waiting the route has than the sweep. Meeting deadlines can make this
+// negative.
+pub fn Plan.waiting_saved(self) -> i128 { @sweep.waiting - @route.waiting }
+
+// How much farther the route goes than the sweep.
+pub fn Plan.extra_distance(self) -> Int { @route.distance - @sweep.distance }
+
 // Goes to one end of the line and then to the other. Unless `first` says which way to set out, it
 // begins with the nearer end.
 pub fn sweep(stops: [Stop], start: Int, first: Direction? = none) -> Route fails TooLarge {
   line = Track.new(stops, start)
   travel(start, line.order([], first else line.nearer_end()))
+}
+
+// Finds the order with the lowest sum of weight times arrival. It pays no heed to deadlines.
+pub fn least_waiting(stops: [Stop], start: Int) -> Plan fails TooLarge {
+  line = Track.new(stops, start)
+  plain = travel(start, line.order([], line.nearer_end()))
+  best = travel(start, least_waiting_order(line))
+
+  // No order is shorter than the sweep, so it's only given up for a gain.
+  Plan { route: if best.waiting < plain.waiting { best } else { plain }, sweep: plain }
 }

@@ -83,6 +83,11 @@ pub fn Side.end(self) -> Size { @places.size - 1 }
 // The distance from the start to the farthest place.
 pub fn Side.length(self) -> Int { @places[@end()].distance }
 
+// Returns the stops at one of the places beyond the start.
+pub fn Side.entries_at(self, place: Size) -> [Entry] {
+  @entries[@places[place - 1].served..@places[place].served]
+}
+
 pub fn Track.side(self, direction: Direction) -> read Side {
   match direction {
     :down => @down
@@ -93,6 +98,25 @@ pub fn Track.side(self, direction: Direction) -> read Side {
 // The first end is traveled twice, so going to the nearer one first makes the shorter sweep.
 pub fn Track.nearer_end(self) -> Direction {
   if @down.length() <= @up.length() { :down } else { :up }
+}
+
+// Returns the legs that lead to one end of the line. For a turn at each place on a side, that
+// side's list says at which of the other side's places the turn before it is.
+pub fn Track.legs_to_end(
+  self,
+  end: Direction,
+  before_down: [Size],
+  before_up: [Size],
+) -> List<Leg> {
+  var legs = List<Leg>(), leg = @leg_to_end(end)
+  while leg.place > 0 {
+    legs.push(leg)
+    before = if leg.direction == :down { before_down } else { before_up }
+    leg = Leg { direction: leg.direction.opposite, place: before[leg.place] }
+  }
+
+  legs.reverse()
+  legs
 }
 
 // Returns the order that follows these legs, and then finishes one side and the other, beginning
