@@ -2,6 +2,7 @@
 
 pub module
 
+import ./deadlines { on_time_order }
 import ./route { travel }
 import ./stop
 import ./track { Track }
@@ -13,6 +14,13 @@ pub type Direction = stop.Direction
 pub type Route = route.Route
 pub type Visit = route.Visit
 pub type TooLarge = track.TooLarge
+
+// No order meets all the deadlines.
+pub data Impossible {}
+
+Impossible is Shown {
+  fn text(self) -> Text { "no order meets all the deadlines" }
+}
 
 // A route, beside the plain sweep of the same stops.
 pub data Plan { route: Route, sweep: Route }
@@ -39,4 +47,12 @@ pub fn least_waiting(stops: [Stop], start: Int) -> Plan fails TooLarge {
 
   // No order is shorter than the sweep, so it's only given up for a gain.
   Plan { route: if best.waiting < plain.waiting { best } else { plain }, sweep: plain }
+}
+
+// Finds an order that meets every deadline, and finishes as soon as any such order can. It pays no
+// heed to weights.
+pub fn meet_deadlines(stops: [Stop], start: Int) -> Plan fails TooLarge | Impossible {
+  line = Track.new(stops, start)
+  order = on_time_order(line) else fail Impossible {}
+  Plan { route: travel(start, order), sweep: travel(start, line.order([], line.nearer_end())) }
 }

@@ -1,6 +1,9 @@
 // Slow, plain checks that are written from the spec, and call none of the package's logic.
 import linestops { Route, Stop }
 
+// Stands for a stretch that can't be visited. It's far above any total in these tests.
+const unreached = 1 << 61
+
 // With few values, stops often share a position, sit at the start, or tie.
 pub type Near = Int where -6 <= it <= 6
 pub type Light = Int where 0 <= it <= 20
@@ -85,4 +88,43 @@ pub fn least_waiting_by_stretches(stops: [Stop], start: Int) -> Int {
   min(totals[0][0], totals[0][1])
 }
 
-const unreached = 1 << 61
+// Tries every order, and returns none if they're all late somewhere.
+pub fn soonest_finish_of_any_order(stops: [Stop], position: Int, time: Int = 0) -> Int? {
+  if stops.is_empty() { return time }
+  var finishes = List<Int>()
+  for next, stop in stops {
+    arrival = time + (stop.position - position).abs()
+    if stop.deadline is some(deadline) and arrival > deadline { continue }
+    rest = stops[..next] + stops[next + 1..]
+    if soonest_finish_of_any_order(rest, stop.position, arrival) is some(finish) {
+      finishes.push(finish)
+    }
+  }
+
+  finishes.min()
+}
+
+// The textbook method again, keeping the soonest time at which each stretch can be finished.
+pub fn soonest_finish_by_stretches(stops: [Stop], start: Int) -> Int? {
+  line = (stops + [Stop { position: start }]).sorted_by(stop => stop.position)
+  var times = line.map(stop => [if stop.position == start { met(stop, 0) } else { unreached }; 2])
+  for width in 1..line.size {
+    times = List.filled_by(line.size - width, low => {
+      high = low + width
+      across = line[high].position - line[low].position
+      step_down = line[low + 1].position - line[low].position
+      step_up = line[high].position - line[high - 1].position
+      [
+        met(line[low], min(times[low + 1][0] + step_down, times[low + 1][1] + across)),
+        met(line[high], min(times[low][0] + across, times[low][1] + step_up)),
+      ]
+    })
+  }
+
+  finish = min(times[0][0], times[0][1])
+  if finish < unreached { finish } else { none }
+}
+
+fn met(stop: Stop, time: Int) -> Int {
+  if stop.deadline is some(deadline) and time > deadline { unreached } else { time }
+}

@@ -1,0 +1,102 @@
+import linestops { Impossible, Stop, meet_deadlines, sweep }
+import random
+import ./model { Near, Sample, at, expect_truthful, stops_of }
+
+fn due(position: Int, deadline: Int) -> Stop { Stop { position, deadline } }
+
+// Expects a truthful route that's on time and finishes then, or else a refusal if there's no time.
+fn expect_finish(stops: [Stop], start: Int, finish: Int?) {
+  if finish is none {
+    expect meet_deadlines(stops, start) fails Impossible {}
+    return
+  }
+
+  plan = meet_deadlines(stops, start)
+  expect plan.route.distance == finish
+  expect plan.route.visits.all(visit => visit.arrival <= (visit.stop.deadline else visit.arrival))
+  expect_truthful(plan.route, stops, start)
+  expect plan.sweep == sweep(stops, start)
+  expect plan.route == plan.sweep or not plan.sweep.late().is_empty()
+}
+
+test "it turns as often as the deadlines force it to" {
+  plan = meet_deadlines([due(-1, 1), due(2, 4), due(-3, 9), due(4, 16)], 0)
+  expect plan.route.order() == [0, 1, 2, 3]
+  expect plan.route.turns == [-1, 2, -3]
+  expect plan.sweep.late().map(visit => visit.index) == [1]
+  expect plan.extra_distance() == 6
+}
+
+test "one unit less makes that impossible" {
+  var stops: List<Stop> = [due(-1, 1), due(2, 4), due(-3, 9), due(4, 16)]
+  tightened = each(0..4)
+  stops[tightened].deadline = stops[tightened].deadline.map(deadline => deadline - 1)
+  expect meet_deadlines(stops, 0) fails Impossible {}
+}
+
+test "the earliest deadline isn't always served first" {
+  expect meet_deadlines([due(10, 12), due(-1, 13)], 0).route.order() == [1, 0]
+}
+
+test "without deadlines it's the sweep" {
+  stops = at(each<List<Int>>([], [0], [3, -3], [5, -9, 2], [-5, 9, -2]))
+  expect meet_deadlines(stops, 0).route == sweep(stops, 0)
+}
+
+test "a deadline before time 0 can't be met, even at the start" {
+  stop = due(each(0, 5, -5), each(-1, Int.min_value()))
+  expect meet_deadlines([stop], 0) fails Impossible {}
+}
+
+test "the largest distances and deadlines don't overflow" {
+  most = Int.max_value()
+  expect meet_deadlines([due(most / 2, most)], 0).route.distance == most / 2
+  plan = meet_deadlines([due(most / 2 - 1, most / 2), due(-1, most)], 0)
+  expect plan.route.distance == most - 2
+  expect meet_deadlines([due(most, most)], 0) fails linestops.TooLarge.distances
+}
+
+test "it agrees with trying every order" (samples: List<Sample>, start: Near) {
+  stops = stops_of(samples.first_items(6))
+  expect_finish(stops, start, model.soonest_finish_of_any_order(stops, start))
+}
+
+test "it agrees with trying every order, for all deadlines on four stops" {
+  deadlines: List<Int?> = [none, 1, 3, 4, 5, 8, 11]
+  for choice in 0..7.pow(4) {
+    stops = List.filled_by(4, index => Stop {
+      position: [-3, -1, 1, 2][index],
+      deadline: deadlines[choice / 7.pow(index) % 7],
+    })
+
+    expect_finish(stops, 0, model.soonest_finish_of_any_order(stops, 0))
+  }
+}
+
+// Deadlines are set near the arrivals of a random zigzag, so that they're only just met or missed.
+test "it agrees with the textbook method on tight deadlines" {
+  var rng = random.new(11), most_turns = 0, refusals = 0
+  for round in 0..300 {
+    looseness = [1, 3, 12][round % 3]
+    var stops = List<Stop>(), ends = [0, 0], position = 0, time = 0
+    for _ in 0..30 {
+      side = rng.below(2)
+      ends[side] += (side * 2 - 1) * rng.below(4)
+      time += (ends[side] - position).abs()
+      position = ends[side]
+      deadline = time + rng.below(looseness) - Int(rng.below(20) == 0)
+      stops.push(if rng.below(8) == 0 { Stop { position } } else { due(position, deadline) })
+    }
+
+    rng.shuffle(edit stops)
+    finish = model.soonest_finish_by_stretches(stops, 0)
+    expect_finish(stops, 0, finish)
+    if finish is none {
+      refusals += 1
+    } else {
+      most_turns = max(most_turns, meet_deadlines(stops, 0).route.turns.size)
+    }
+  }
+
+  expect most_turns >= 10 and refusals >= 20
+}
