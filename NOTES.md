@@ -16,3 +16,9 @@
 5. Deadlines are declared impossible only when no order meets them all.
 6. The traveler never passes a stop without serving it, and turns only where the route says.
 7. A number that's too large is refused, and never gives a wrong answer.
+
+## Other rules
+- If the sweep is as good as the best order, the sweep is what's returned.
+- If both ends are equally far, a sweep goes down first.
+- Stops that share a position are served in the caller's order, and those at the start at time 0.
+- A deadline before time 0 can't be met.

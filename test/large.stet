@@ -1,0 +1,42 @@
+// Runs a million stops through each way of ordering them, and prints how long each takes.
+import linestops { Route, Stop }
+import random
+
+const count = 1_000_000
+
+fn timed<E>(name: Str, work: fn() -> Route fails E) -> Route fails E {
+  began = Clock.monotonic()
+  route = work()
+  Console.print("{name}: {route.turns.size} turns, in {Clock.monotonic() - began}")
+  if route.visits.size != count { panic("{name} didn't serve every stop") }
+  route
+}
+
+fn main() {
+  var rng = random.new(1)
+
+  // Heavy stops cluster near the start, so that it pays to turn many times.
+  scattered = List.filled_by(count, _ => {
+    scale = 10 + rng.below(20)
+    Stop {
+      position: (rng.below(2) * 2 - 1) * rng.below(2 << scale),
+      weight: rng.below(3.pow(30 - scale)),
+    }
+  })
+
+  swept = timed("sweep", () => linestops.sweep(scattered, 0))
+  least = timed("least waiting", () => linestops.least_waiting(scattered, 0).route)
+  if least.waiting >= swept.waiting { panic("least waiting didn't beat the sweep") }
+
+  // These deadlines force a turn at every stop but the last.
+  var zigzag = List<Stop>()
+  for n in 1..=count {
+    zigzag.push(Stop { position: if n % 2 == 0 { n } else { -n }, deadline: n * n })
+  }
+
+  rng.shuffle(edit zigzag)
+  on_time = timed("deadlines", () => linestops.meet_deadlines(zigzag, 0).route)
+  if on_time.turns.size != count - 1 or not on_time.late().is_empty() {
+    panic("the deadlines weren't met by turning at each stop")
+  }
+}
