@@ -7,11 +7,12 @@
 //
 // A return from farther out is never sooner, so the best turn before a place is the first one on
 // the other side that works. That only moves outward too, and the search takes linear time.
-import ./stop { Direction, Entry }
-import ./track { Side, Track }
+import ./stop { Entry }
+import ./track { Side, Track, Trail }
 
 // The search on one side. It reaches the places in order, going outward.
 type Search {
+  side: read Side,
   // For each place, the latest time to leave the start for the stops that are farther out. It's
   // none if they have no deadlines.
   leave_by: List<Int?>,
@@ -30,8 +31,8 @@ pub fn on_time_order(track: Track) -> List<Entry>? {
   var down = try Search.new(track.down), up = try Search.new(track.up)
   loop {
     reached = down.back_at.size + up.back_at.size
-    down.extend(track.down, up)
-    up.extend(track.up, down)
+    down.extend(up)
+    up.extend(down)
     if down.back_at.size + up.back_at.size == reached { break }
   }
 
@@ -39,9 +40,11 @@ pub fn on_time_order(track: Track) -> List<Entry>? {
   // means that there's time for that last run, so either both are reached or neither is.
   down_back = try down.back_at.get(track.down.end())
   up_back = try up.back_at.get(track.up.end())
-  is_down_sooner = down_back - track.down.length() <= up_back - track.up.length()
-  last_turn: Direction = if is_down_sooner { :down } else { :up }
-  track.order(track.legs_to_end(last_turn, down.previous, up.previous), last_turn.opposite)
+  if down_back - track.down.length() <= up_back - track.up.length() {
+    track.zigzag(down.trail(), up.trail())
+  } else {
+    track.zigzag(up.trail(), down.trail())
+  }
 }
 
 fn is_out_of_reach(entry: Entry, distance: Int) -> Bool {
@@ -53,7 +56,7 @@ fn Search.new(side: Side) -> Search? {
   var leave_by = List<Int?>.filled(side.places.size, none), latest: Int? = none
   for place in reverse 1..side.places.size {
     distance = side.places[place].distance
-    for entry in side.entries_at(place) {
+    for entry in side.between(place - 1, place) {
       if is_out_of_reach(entry, distance) { return none }
       deadline = entry.stop.deadline else continue
       if is_in_time(deadline - distance, latest) { latest = deadline - distance }
@@ -62,16 +65,16 @@ fn Search.new(side: Side) -> Search? {
     leave_by[place - 1] = latest
   }
 
-  Search { leave_by, back_at: [0], previous: [0], candidate: 0 }
+  Search { side, leave_by, back_at: [0], previous: [0], candidate: 0 }
 }
 
 fn is_in_time(time: Int, limit: Int?) -> Bool { not (limit is some(latest) and time > latest) }
 
 // Reaches all the places that it can from those that the other side has reached. A trip out and
 // back has to leave time for the stops that are still waiting over there.
-fn Search.extend(edit self, side: Side, other: Search) {
-  while @back_at.size < side.places.size and @candidate < other.back_at.size {
-    back = other.back_at[@candidate] + 2 * side.places[@back_at.size].distance
+fn Search.extend(edit self, other: Search) {
+  while @back_at.size < @side.places.size and @candidate < other.back_at.size {
+    back = other.back_at[@candidate] + 2 * @side.places[@back_at.size].distance
     if is_in_time(back, other.leave_by[@candidate]) {
       @back_at.push(back)
       @previous.push(@candidate)
@@ -80,3 +83,5 @@ fn Search.extend(edit self, side: Side, other: Search) {
     }
   }
 }
+
+fn Search.trail(self) -> Trail { Trail { side: @side, previous: @previous } }

@@ -36,13 +36,13 @@ pub fn Plan.extra_distance(self) -> Int { @route.distance - @sweep.distance }
 // begins with the nearer end.
 pub fn sweep(stops: [Stop], start: Int, first: Direction? = none) -> Route fails TooLarge {
   line = Track.new(stops, start)
-  travel(start, line.order([], first else line.nearer_end()))
+  travel(start, line.sweep(first else line.nearer_end()))
 }
 
 // Finds the order with the lowest sum of weight times arrival. It pays no heed to deadlines.
 pub fn least_waiting(stops: [Stop], start: Int) -> Plan fails TooLarge {
   line = Track.new(stops, start)
-  plain = travel(start, line.order([], line.nearer_end()))
+  plain = travel(start, line.sweep(line.nearer_end()))
   best = travel(start, least_waiting_order(line))
 
   // No order is shorter than the sweep, so it's only given up for a gain.
@@ -54,5 +54,5 @@ pub fn least_waiting(stops: [Stop], start: Int) -> Plan fails TooLarge {
 pub fn meet_deadlines(stops: [Stop], start: Int) -> Plan fails TooLarge | Impossible {
   line = Track.new(stops, start)
   order = on_time_order(line) else fail Impossible {}
-  Plan { route: travel(start, order), sweep: travel(start, line.order([], line.nearer_end())) }
+  Plan { route: travel(start, order), sweep: travel(start, line.sweep(line.nearer_end())) }
 }

@@ -1,7 +1,7 @@
 // The stops as the traveler sees them from the start: two sides, each sorted going outward.
 //
 // Stops are served in passing, so the visited part of the line is one stretch around the start. A
-// route is then just a list of legs, each of which extends the stretch on one side.
+// route is then just a series of turns, on one side and the other.
 import ./stop { Direction, Entry, Stop, direction_between, distance_between }
 
 // The input's numbers are too large to work with exactly.
@@ -33,8 +33,9 @@ pub data Side {
 
 pub data Track { at_start: List<Entry>, down: Side, up: Side }
 
-// A run in one direction, out to one of that side's places.
-pub data Leg { direction: Direction, place: Size }
+// What a search found on one side. For a turn at each place that it reached, `previous` says at
+// which of the other side's places the turn before it is, or 0 if there isn't any.
+pub data Trail { side: read Side, previous: [Size] }
 
 pub fn Track.new(stops: [Stop], start: Int) -> Track fails TooLarge {
   check_numbers(stops, start)
@@ -83,9 +84,9 @@ pub fn Side.end(self) -> Size { @places.size - 1 }
 // The distance from the start to the farthest place.
 pub fn Side.length(self) -> Int { @places[@end()].distance }
 
-// Returns the stops at one of the places beyond the start.
-pub fn Side.entries_at(self, place: Size) -> [Entry] {
-  @entries[@places[place - 1].served..@places[place].served]
+// Returns the stops that are beyond one place, up to and including another.
+pub fn Side.between(self, from: Size, to: Size) -> [Entry] {
+  @entries[@places[from].served..@places[to].served]
 }
 
 pub fn Track.side(self, direction: Direction) -> read Side {
@@ -100,44 +101,20 @@ pub fn Track.nearer_end(self) -> Direction {
   if @down.length() <= @up.length() { :down } else { :up }
 }
 
-// Returns the legs that lead to one end of the line. For a turn at each place on a side, that
-// side's list says at which of the other side's places the turn before it is.
-pub fn Track.legs_to_end(
-  self,
-  end: Direction,
-  before_down: [Size],
-  before_up: [Size],
-) -> List<Leg> {
-  var legs = List<Leg>(), leg = @leg_to_end(end)
-  while leg.place > 0 {
-    legs.push(leg)
-    before = if leg.direction == :down { before_down } else { before_up }
-    leg = Leg { direction: leg.direction.opposite, place: before[leg.place] }
+pub fn Track.sweep(self, first: Direction) -> List<Entry> {
+  @at_start + @side(first).entries + @side(first.opposite).entries
+}
+
+// Returns the order that follows the trails to a last turn at the end of one side, and then runs to
+// the end of the other.
+pub fn Track.zigzag(self, last_turn: Trail, finish: Trail) -> List<Entry> {
+  var near = last_turn, far = finish, place = near.side.end()
+  var backward = far.side.between(near.previous[place], far.side.end()).reversed()
+  while place > 0 {
+    turn = near.previous[place]
+    backward.append(near.side.between(far.previous[turn], place).reversed())
+    (near, far, place) = (far, near, turn)
   }
 
-  legs.reverse()
-  legs
-}
-
-// Returns the order that follows these legs, and then finishes one side and the other, beginning
-// with `then`. With no legs, that's a sweep. No leg may end short of an earlier one on its side.
-pub fn Track.order(self, legs: [Leg], then: Direction) -> List<Entry> {
-  var order = copy @at_start, served_down: Size = 0, served_up: Size = 0
-  for leg in legs + [@leg_to_end(then), @leg_to_end(then.opposite)] {
-    match leg.direction {
-      :down => @down.serve(leg.place, edit served_down, edit order)
-      :up => @up.serve(leg.place, edit served_up, edit order)
-    }
-  }
-
-  order
-}
-
-fn Track.leg_to_end(self, direction: Direction) -> Leg {
-  Leg { direction, place: @side(direction).end() }
-}
-
-fn Side.serve(self, place: Size, edit served: Size, edit order: List<Entry>) {
-  order.extend(@entries[served..@places[place].served])
-  served = @places[place].served
+  @at_start + backward.reversed()
 }
