@@ -4,6 +4,7 @@ pub module
 
 import ./deadlines { on_time_order }
 import ./route { travel }
+import ./rules { has_exact_times, numbers_fit, serves_each_once }
 import ./stop
 import ./track { Track }
 import ./waiting { least_waiting_order }
@@ -35,14 +36,19 @@ pub fn Plan.extra_distance(self) -> Int { @route.distance - @sweep.distance }
 // Goes to one end of the line and then to the other. Unless `first` says which way to set out, it
 // begins with the nearer end.
 pub fn sweep(stops: [Stop], start: Int, first: Direction? = none) -> Route fails TooLarge {
+  claim succeeds == numbers_fit(stops, start)
+  claim if succeeds {
+    serves_each_once(result, stops) and has_exact_times(result, start)
+  }
+
   line = Track.new(stops, start)
-  travel(start, line.sweep(first else line.nearer_end()))
+  line.sweep(first else line.nearer_end())
 }
 
 // Finds the order with the lowest sum of weight times arrival. It pays no heed to deadlines.
 pub fn least_waiting(stops: [Stop], start: Int) -> Plan fails TooLarge {
   line = Track.new(stops, start)
-  plain = travel(start, line.sweep(line.nearer_end()))
+  plain = line.sweep(line.nearer_end())
   best = travel(start, least_waiting_order(line))
 
   // No order is shorter than the sweep, so it's only given up for a gain.
@@ -54,5 +60,5 @@ pub fn least_waiting(stops: [Stop], start: Int) -> Plan fails TooLarge {
 pub fn meet_deadlines(stops: [Stop], start: Int) -> Plan fails TooLarge | Impossible {
   line = Track.new(stops, start)
   order = on_time_order(line) else fail Impossible {}
-  Plan { route: travel(start, order), sweep: travel(start, line.sweep(line.nearer_end())) }
+  Plan { route: travel(start, order), sweep: line.sweep(line.nearer_end()) }
 }

@@ -1,4 +1,5 @@
 // Works out what happens when stops are served in a given order.
+import ./rules { duration, has_exact_times, position_after, stops_in, total_waiting }
 import ./stop { Direction, Entry, Stop, direction_between, distance_between }
 
 pub data Visit {
@@ -30,9 +31,24 @@ pub fn Route.late(self) -> List<Visit> { @visits.filter(visit => visit.is_late()
 // Goes straight from each stop to the next. The distance has to fit in an Int, and so does the sum
 // of the weights.
 pub fn travel(start: Int, order: [Entry]) -> Route {
+  claim result.visits.size == order.size
+  claim every at, visit in result.visits {
+    visit.index == order[at].index and visit.stop == order[at].stop
+  }
+
+  claim has_exact_times(result, start)
+
   var visits = List<Visit>(), position = start, time = 0, waiting = i128(0)
   visits.reserve(order.size)
-  for entry in order {
+  for done, entry in order {
+    invariant visits.size == done
+    invariant every at, visit in visits {
+      visit.index == order[at].index and visit.stop == order[at].stop
+    }
+
+    invariant position == (visits.last()?.stop.position else start)
+    invariant has_exact_times(Route { visits, turns: [], distance: time, waiting }, start)
+
     time += distance_between(position, entry.stop.position)
     position = entry.stop.position
     waiting += i128(entry.stop.weight) * time

@@ -2,6 +2,10 @@
 //
 // Stops are served in passing, so the visited part of the line is one stretch around the start. A
 // route is then just a series of turns, on one side and the other.
+part proofs/track
+
+import ./route { Route, travel }
+import ./rules { gap, has_exact_times, numbers_fit, serves_each_once, stops_in, total_weight }
 import ./stop { Direction, Entry, Stop, direction_between, distance_between }
 
 // The input's numbers are too large to work with exactly.
@@ -24,32 +28,55 @@ pub data Place {
   served: Size,
 }
 
-pub data Side {
+pub type Side {
+  pub readonly start: Int,
+  pub readonly direction: Direction,
   // Nearest first. Stops that share a position stay in the caller's order.
-  entries: List<Entry>,
+  pub readonly entries: List<Entry>,
   // Nearest first, beginning with the start.
-  places: List<Place>,
+  pub readonly places: List<Place>,
 }
+  claim every entry in @entries { @out(entry.stop.position) > 0 }
+  claim are_places_of(@places, @entries, @start)
+  claim @places[@places.size - 1].served == @entries.size
 
-pub data Track { at_start: List<Entry>, down: Side, up: Side }
+pub type Track {
+  pub readonly stops: ProofOnly<List<Stop>>,
+  pub readonly start: Int,
+  pub readonly at_start: List<Entry>,
+  pub readonly down: Side,
+  pub readonly up: Side,
+}
+  claim every entry in @at_start { entry.stop.position == @start }
+  claim @down.start == @start and @down.direction == :down
+  claim @up.start == @start and @up.direction == :up
+  claim lists_each_once(@entries(), @stops)
 
 // What a search found on one side. For a turn at each place that it reached, `previous` says at
 // which of the other side's places the turn before it is, or 0 if there isn't any.
 pub data Trail { side: read Side, previous: [Size] }
 
 pub fn Track.new(stops: [Stop], start: Int) -> Track fails TooLarge {
+  claim succeeds == numbers_fit(stops, start)
+  claim if succeeds { result.stops == stops and result.start == start }
+
   check_numbers(stops, start)
   entries = List.filled_by(stops.size, index => Entry { index, stop: stops[index] })
-  Track {
-    at_start: entries.filter(entry => entry.stop.position == start),
-    down: Side.new(entries, start, :down),
-    up: Side.new(entries, start, :up),
-  }
+  at_start = entries.filter(entry => entry.stop.position == start)
+  down = Side.new(entries, start, :down)
+  up = Side.new(entries, start, :up)
+
+  proof three_way_split(entries, start)
+  proof numbering_lists_each_once(entries, stops)
+  proof reordering_lists_each_once(at_start + down.entries + up.entries, entries, stops)
+  Track { stops: proof_only(stops), start, at_start, down, up }
 }
 
 // No order takes longer than going back to the start after every stop. So once this passes, any
 // order's times fit in an Int, and its weighted total fits in an i128.
 fn check_numbers(stops: [Stop], start: Int) fails TooLarge {
+  claim succeeds == numbers_fit(stops, start)
+
   var round_trips = i128(0), weight = i128(0)
   for stop in stops {
     round_trips += 2 * (i128(stop.position) - start).abs()
@@ -61,17 +88,42 @@ fn check_numbers(stops: [Stop], start: Int) fails TooLarge {
 }
 
 fn Side.new(all: [Entry], start: Int, direction: Direction) -> Side {
+  proved require every entry in all { gap(start, entry.stop.position) <= Int.max_value() }
+  claim result.start == start and result.direction == direction
+  claim is_permutation(
+    result.entries,
+    all.filter(entry => outward(start, direction, entry.stop.position) > 0),
+  )
+
   var entries = all.filter(entry => direction_between(start, entry.stop.position) == direction)
   entries.sort_by_int(entry => distance_between(start, entry.stop.position))
   places = places_of(entries, start)
-  Side { entries, places }
+  Side { start, direction, entries, places }
 }
 
 fn places_of(entries: [Entry], start: Int) -> List<Place> {
+  proved require every entry in entries { entry.stop.position != start }
+  proved require entries.sorted((a, b) => gap(start, a.stop.position) < gap(start, b.stop.position))
+  claim are_places_of(result, entries, start) and result[result.size - 1].served == entries.size
+
   var places: List<Place> = [Place { distance: 0, served: 0 }]
   for at, entry in entries {
-    if at + 1 == entries.size or entries[at + 1].stop.position != entry.stop.position {
-      places.push(Place { distance: distance_between(start, entry.stop.position), served: at + 1 })
+    spec last = places[places.size - 1]
+
+    invariant are_places_of(places, entries, start) and last.served <= at
+    invariant if at == entries.size {
+      last.served == at
+    } else {
+      every same in last.served..at + 1 {
+        gap(start, entries[same].stop.position) == gap(start, entries[at].stop.position)
+      }
+    }
+
+    invariant at == entries.size or last.distance < gap(start, entries[at].stop.position)
+
+    distance = distance_between(start, entry.stop.position)
+    if at + 1 == entries.size or distance_between(start, entries[at + 1].stop.position) > distance {
+      places.push(Place { distance, served: at + 1 })
     }
   }
 
@@ -101,8 +153,20 @@ pub fn Track.nearer_end(self) -> Direction {
   if @down.length() <= @up.length() { :down } else { :up }
 }
 
-pub fn Track.sweep(self, first: Direction) -> List<Entry> {
-  @at_start + @side(first).entries + @side(first.opposite).entries
+pub fn Track.sweep(self, first: Direction) -> Route {
+  claim serves_each_once(result, @stops) and has_exact_times(result, @start)
+
+  @follow(@at_start + @side(first).entries + @side(first.opposite).entries)
+}
+
+pub fn Track.follow(self, order: [Entry]) -> Route {
+  proved require is_permutation(order, @entries())
+  claim serves_each_once(result, @stops) and has_exact_times(result, @start)
+
+  route = travel(@start, order)
+  proof reordering_lists_each_once(order, @entries(), @stops)
+  proof visits_serve_each_once(route, order, @stops)
+  route
 }
 
 // Returns the order that follows the trails to a last turn at the end of one side, and then runs to
@@ -117,4 +181,38 @@ pub fn Track.zigzag(self, last_turn: Trail, finish: Trail) -> List<Entry> {
   }
 
   @at_start + backward.reversed()
+}
+
+// The claims above are written in terms of these definitions.
+
+// How far a position is from the start in one direction. It's negative on the other side.
+pub spec fn outward(start: Int, direction: Direction, position: Int) -> Int {
+  if direction == :up { position - start } else { start - position }
+}
+
+pub spec fn Side.out(self, position: Int) -> Int { outward(@start, @direction, position) }
+
+// The places go outward from the start, and each has the next few entries, which are that far away.
+pub spec fn are_places_of(places: [Place], entries: [Entry], start: Int) -> Bool {
+  places.size > 0
+    and places[0] == Place { distance: 0, served: 0 }
+    and (every place in places { place.served <= entries.size })
+    and (every far in 0..places.size {
+      every near in 0..far {
+        places[near].distance < places[far].distance and places[near].served < places[far].served
+      }
+    })
+    and every place in 1..places.size {
+      every at in places[place - 1].served..places[place].served {
+        gap(start, entries[at].stop.position) == places[place].distance
+      }
+    }
+}
+
+pub spec fn Track.entries(self) -> [Entry] { @at_start + @down.entries + @up.entries }
+
+pub spec fn lists_each_once(entries: [Entry], stops: [Stop]) -> Bool {
+  is_permutation(stops_in(entries), stops)
+    and (every index in 0..stops.size { entries.count(entry => entry.index == index) == 1 })
+    and every entry in entries { stops.get(entry.index) == entry.stop }
 }

@@ -1,0 +1,55 @@
+// What the claims mean. These definitions follow the spec's words, cover any order of stops, and
+// share nothing with the code. They're never compiled.
+import ./route { Route }
+import ./stop { Entry, Stop }
+
+pub spec fn gap(a: Int, b: Int) -> Int { max(a - b, b - a) }
+
+// Where the traveler is after serving these stops in order.
+pub spec fn position_after(start: Int, order: [Stop]) -> Int {
+  if order.size == 0 { start } else { order[order.size - 1].position }
+}
+
+// When the last of these stops is served.
+pub spec fn duration(start: Int, order: [Stop]) -> Int {
+  last = order.last() else return 0
+  earlier = order[..order.size - 1]
+  duration(start, earlier) + gap(position_after(start, earlier), last.position)
+}
+
+// The sum of each stop's weight times its arrival.
+pub spec fn total_waiting(start: Int, order: [Stop]) -> Int {
+  last = order.last() else return 0
+  total_waiting(start, order[..order.size - 1]) + last.weight * duration(start, order)
+}
+
+pub spec fn total_weight(stops: [Stop]) -> Int { stops.sum(stop => stop.weight) }
+
+pub spec fn stops_in(entries: [Entry]) -> [Stop] { entries.map(entry => entry.stop) }
+
+// Whether the times and the weights are small enough to work with.
+pub spec fn numbers_fit(stops: [Stop], start: Int) -> Bool {
+  stops.sum(stop => 2 * gap(start, stop.position)) <= Int.max_value()
+    and total_weight(stops) <= Int.max_value()
+}
+
+// Each stop has exactly one visit, and there are no other visits.
+pub spec fn serves_each_once(route: Route, stops: [Stop]) -> Bool {
+  (every index in 0..stops.size { route.visits.count(visit => visit.index == index) == 1 })
+    and every visit in route.visits { stops.get(visit.index) == visit.stop }
+}
+
+// Each arrival is the one before it plus the distance between them, and the totals add up.
+pub spec fn has_exact_times(route: Route, start: Int) -> Bool {
+  visits = route.visits
+  (every at, visit in visits {
+    visit.arrival
+      == if at == 0 {
+        gap(start, visit.stop.position)
+      } else {
+        visits[at - 1].arrival + gap(visits[at - 1].stop.position, visit.stop.position)
+      }
+  })
+    and route.distance == (visits.last()?.arrival else 0)
+    and route.waiting == visits.sum(visit => visit.stop.weight * visit.arrival)
+}
