@@ -7,8 +7,11 @@
 //
 // A return from farther out is never sooner, so the best turn before a place is the first one on
 // the other side that works. That only moves outward too, and the search takes linear time.
-import ./stop { Entry }
-import ./track { Side, Track, Trail }
+part proofs/deadlines
+
+import ./rules { gap, is_met }
+import ./stop { Entry, Stop }
+import ./track { Side, Track, Trail, are_linked }
 
 // The search on one side. It reaches the places in order, going outward.
 type Search {
@@ -24,12 +27,24 @@ type Search {
   // The first of the other side's places that may still lead to the next place on this one.
   candidate: Size,
 }
+  claim @leave_by.size == @side.places.size and allows(@leave_by[0], 0)
+  claim every place, limit in @leave_by { is_limit_for(limit, @side, @side.places[place].served) }
+  claim 1 <= @back_at.size <= @side.places.size and @previous.size == @back_at.size
+  claim @back_at[0] == 0
+  claim every far in 0..@back_at.size {
+    every near in 0..far { @back_at[near] <= @back_at[far] }
+  }
 
 // Returns none if no order meets the deadlines.
 pub fn on_time_order(track: Track) -> List<Entry>? {
+  claim if result is some(order) { is_permutation(order, track.entries()) }
+
   if track.at_start.any(entry => is_out_of_reach(entry, 0)) { return none }
   var down = try Search.new(track.down), up = try Search.new(track.up)
   loop {
+    invariant down.side == track.down and up.side == track.up
+    invariant down.is_soonest_after(up) and up.is_soonest_after(down)
+
     reached = down.back_at.size + up.back_at.size
     down.extend(up)
     up.extend(down)
@@ -53,16 +68,30 @@ fn is_out_of_reach(entry: Entry, distance: Int) -> Bool {
 
 // Returns none if a stop would be late even if the traveler went straight to it.
 fn Search.new(side: Side) -> Search? {
+  claim (result is none) == side.entries.any(entry => is_hopeless(entry.stop, side.start))
+  claim if result is some(search) {
+    search.side == side and search.previous == [0] and search.candidate == 0
+  }
+
   var leave_by = List<Int?>.filled(side.places.size, none), latest: Int? = none
-  for place in reverse 1..side.places.size {
-    distance = side.places[place].distance
-    for entry in side.between(place - 1, place) {
+  for place in reverse 0..side.end() {
+    invariant leave_by.size == side.places.size and leave_by[place] == latest and allows(latest, 0)
+    invariant every done in place..leave_by.size {
+      is_limit_for(leave_by[done], side, side.places[done].served)
+    }
+
+    distance = side.places[place + 1].distance
+    for at, entry in reverse side.between(place, place + 1) {
+      invariant allows(latest, 0) and is_limit_for(latest, side, side.places[place].served + at)
+
+      prove entry == side.entries[side.places[place].served + at]
+        and side.out(entry.stop.position) == distance
       if is_out_of_reach(entry, distance) { return none }
       deadline = entry.stop.deadline else continue
       if is_in_time(deadline - distance, latest) { latest = deadline - distance }
     }
 
-    leave_by[place - 1] = latest
+    leave_by[place] = latest
   }
 
   Search { side, leave_by, back_at: [0], previous: [0], candidate: 0 }
@@ -73,7 +102,14 @@ fn is_in_time(time: Int, limit: Int?) -> Bool { not (limit is some(latest) and t
 // Reaches all the places that it can from those that the other side has reached. A trip out and
 // back has to leave time for the stops that are still waiting over there.
 fn Search.extend(edit self, other: Search) {
+  proved require @is_soonest_after(other) and other.is_soonest_after(self)
+  claim @is_soonest_after(other) and other.is_soonest_after(self)
+  claim @side == old @side and @back_at.size >= old @back_at.size and @is_stuck(other)
+
   while @back_at.size < @side.places.size and @candidate < other.back_at.size {
+    invariant @back_at.size >= old @back_at.size
+    invariant @is_soonest_after(other) and other.is_soonest_after(self)
+
     back = other.back_at[@candidate] + 2 * @side.places[@back_at.size].distance
     if is_in_time(back, other.leave_by[@candidate]) {
       @back_at.push(back)

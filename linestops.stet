@@ -3,7 +3,7 @@
 pub module
 
 import ./deadlines { on_time_order }
-import ./route { travel }
+import ./route
 import ./rules { has_exact_times, numbers_fit, serves_each_once }
 import ./stop
 import ./track { Track }
@@ -47,9 +47,12 @@ pub fn sweep(stops: [Stop], start: Int, first: Direction? = none) -> Route fails
 
 // Finds the order with the lowest sum of weight times arrival. It pays no heed to deadlines.
 pub fn least_waiting(stops: [Stop], start: Int) -> Plan fails TooLarge {
+  claim succeeds == numbers_fit(stops, start)
+  claim if succeeds { is_exact(result, stops, start) }
+
   line = Track.new(stops, start)
   plain = line.sweep(line.nearer_end())
-  best = travel(start, least_waiting_order(line))
+  best = line.follow(least_waiting_order(line))
 
   // No order is shorter than the sweep, so it's only given up for a gain.
   Plan { route: if best.waiting < plain.waiting { best } else { plain }, sweep: plain }
@@ -58,7 +61,18 @@ pub fn least_waiting(stops: [Stop], start: Int) -> Plan fails TooLarge {
 // Finds an order that meets every deadline, and finishes as soon as any such order can. It pays no
 // heed to weights.
 pub fn meet_deadlines(stops: [Stop], start: Int) -> Plan fails TooLarge | Impossible {
+  claim (fails TooLarge) == not numbers_fit(stops, start)
+  claim if succeeds { is_exact(result, stops, start) }
+
   line = Track.new(stops, start)
   order = on_time_order(line) else fail Impossible {}
-  Plan { route: travel(start, order), sweep: line.sweep(line.nearer_end()) }
+  Plan { route: line.follow(order), sweep: line.sweep(line.nearer_end()) }
+}
+
+// Both routes serve each stop exactly once, and their times follow from the distances.
+spec fn is_exact(plan: Plan, stops: [Stop], start: Int) -> Bool {
+  serves_each_once(plan.route, stops)
+    and has_exact_times(plan.route, start)
+    and serves_each_once(plan.sweep, stops)
+    and has_exact_times(plan.sweep, start)
 }

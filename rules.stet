@@ -23,6 +23,10 @@ pub spec fn total_waiting(start: Int, order: [Stop]) -> Int {
   total_waiting(start, order[..order.size - 1]) + last.weight * duration(start, order)
 }
 
+pub spec fn is_met(stop: Stop, arrival: Int) -> Bool {
+  if stop.deadline is some(deadline) { arrival <= deadline }
+}
+
 pub spec fn total_weight(stops: [Stop]) -> Int { stops.sum(stop => stop.weight) }
 
 pub spec fn stops_in(entries: [Entry]) -> [Stop] { entries.map(entry => entry.stop) }

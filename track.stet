@@ -172,14 +172,23 @@ pub fn Track.follow(self, order: [Entry]) -> Route {
 // Returns the order that follows the trails to a last turn at the end of one side, and then runs to
 // the end of the other.
 pub fn Track.zigzag(self, last_turn: Trail, finish: Trail) -> List<Entry> {
+  proved require go_together(last_turn, finish)
+    and last_turn.previous.size == last_turn.side.places.size
+  claim result == @at_start + whole_path(last_turn, finish)
+  claim is_permutation(result, @at_start + last_turn.side.entries + finish.side.entries)
+
   var near = last_turn, far = finish, place = near.side.end()
   var backward = far.side.between(near.previous[place], far.side.end()).reversed()
   while place > 0 {
+    invariant go_together(near, far) and place < near.previous.size
+    invariant path(near, far, place) + backward.reversed() == whole_path(last_turn, finish)
+
     turn = near.previous[place]
     backward.append(near.side.between(far.previous[turn], place).reversed())
     (near, far, place) = (far, near, turn)
   }
 
+  proof path_serves_its_stretch(last_turn, finish, last_turn.side.end())
   @at_start + backward.reversed()
 }
 
@@ -215,4 +224,51 @@ pub spec fn lists_each_once(entries: [Entry], stops: [Stop]) -> Bool {
   is_permutation(stops_in(entries), stops)
     and (every index in 0..stops.size { entries.count(entry => entry.index == index) == 1 })
     and every entry in entries { stops.get(entry.index) == entry.stop }
+}
+
+// The weight of the stops that are farther out than a place.
+pub spec fn Side.weight_beyond(self, place: Int) -> Int {
+  require 0 <= place < @places.size
+  claim result >= 0
+
+  @entries[@places[place].served..].sum(entry => entry.stop.weight)
+}
+
+// Each turn follows one that the other side has reached, and is farther out than the one before
+// that.
+pub spec fn are_linked(near: [Size], far: [Size]) -> Bool {
+  near.size > 0
+    and near[0] == 0
+    and (every turn in near { turn < far.size })
+    and every place in 1..near.size { far[near[place]] < place }
+}
+
+pub spec fn go_together(near: Trail, far: Trail) -> Bool {
+  near.previous.size <= near.side.places.size
+    and far.previous.size <= far.side.places.size
+    and are_linked(near.previous, far.previous)
+    and are_linked(far.previous, near.previous)
+}
+
+// The stops that are served by the time of a turn at this place, apart from those at the start.
+pub spec fn path(near: Trail, far: Trail, place: Int) -> [Entry] {
+  require go_together(near, far) and 0 <= place < near.previous.size
+  decreases place + near.previous[place]
+
+  if place == 0 { return [] }
+  turn = near.previous[place]
+  path(far, near, turn) + near.side.run(far.previous[turn], place)
+}
+
+pub spec fn whole_path(near: Trail, far: Trail) -> [Entry] {
+  require go_together(near, far) and near.previous.size == near.side.places.size
+
+  end = near.previous.size - 1
+  path(near, far, end) + far.side.run(near.previous[end], far.side.places.size - 1)
+}
+
+pub spec fn Side.run(self, from: Int, to: Int) -> [Entry] {
+  require 0 <= from <= to < @places.size
+
+  @entries[@places[from].served..@places[to].served]
 }

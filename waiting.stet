@@ -7,9 +7,11 @@
 //
 // There are far too many hops to try each. But for a given earlier turn, the cost is a straight
 // line in d, so an Envelope finds the best one. It takes O(n log n) time in all.
-import ./envelope { Envelope, Line }
+part proofs/waiting
+
+import ./envelope { Envelope, Line, height }
 import ./stop { Entry }
-import ./track { Side, Track, Trail }
+import ./track { Side, Track, Trail, are_linked }
 
 // The search on one side. It settles the places in order, going outward.
 type Search {
@@ -24,20 +26,36 @@ type Search {
   // next turn at distance x.
   lines: Envelope,
 }
+  claim @beyond.size == @side.places.size
+  claim every place, weight in @beyond { weight == @side.weight_beyond(place) }
+  claim 1 <= @costs.size <= @beyond.size and @costs[0] == 0
+  claim @previous.size == @costs.size and @lines.added.size == @costs.size
+  claim every place, line in @lines.added {
+    line.id == place and line.intercept == @costs[place] and line.slope == @beyond[place]
+  }
 
 // A way to reach the next place. Its cost leaves out what that side's own stops lose by the turn.
 data Offer { previous: Size, cost: i128 }
 
 pub fn least_waiting_order(track: Track) -> List<Entry> {
+  claim is_permutation(result, track.entries())
+
   var down = Search.new(track.down), up = Search.new(track.up)
   loop {
+    invariant down.side == track.down and up.side == track.up
+    invariant down.is_in_step_with(up) and up.is_in_step_with(down)
+
     // As in Dijkstra's algorithm, the cheaper offer is final, since later turns only add to a cost.
     down_offer = down.next_offer(up)
     up_offer = up.next_offer(down)
     if down_offer is some(offer) and not (up_offer is some(rival) and rival.cost < offer.cost) {
+      spec before = down
       down.settle(offer)
+      proof settling_keeps_in_step(before, down, up, offer)
     } else if up_offer is some(offer) {
+      spec before = up
       up.settle(offer)
+      proof settling_keeps_in_step(before, up, down, offer)
     } else {
       break
     }
@@ -53,21 +71,24 @@ pub fn least_waiting_order(track: Track) -> List<Entry> {
 
 // Setting out from the start counts as a turn at place 0, which costs nothing.
 fn Search.new(side: Side) -> Search {
-  var search = Search {
-    side,
-    beyond: weights_beyond(side),
-    costs: [],
-    previous: [],
-    lines: Envelope(),
-  }
+  claim result.side == side and result.costs == [0] and result.previous == [0]
 
-  search.settle(Offer { previous: 0, cost: 0 })
-  search
+  beyond = weights_beyond(side)
+  var lines = Envelope()
+  lines.add(Line { id: 0, intercept: 0, slope: beyond[0] })
+  Search { side, beyond, costs: [0], previous: [0], lines }
 }
 
 fn weights_beyond(side: Side) -> List<Int> {
+  claim result.size == side.places.size
+  claim every place, weight in result { weight == side.weight_beyond(place) }
+
   var beyond = List.filled(side.places.size, 0)
   for place in reverse 0..side.end() {
+    invariant beyond.size == side.places.size
+    invariant every done in place..beyond.size { beyond[done] == side.weight_beyond(done) }
+
+    proof track.weight_splits(side, place, place + 1)
     beyond[place] =
       beyond[place + 1] + side.between(place, place + 1).sum(entry => entry.stop.weight)
   }
@@ -77,13 +98,26 @@ fn weights_beyond(side: Side) -> List<Int> {
 
 // Returns the best way to the first unsettled place from those that the other side has settled.
 fn Search.next_offer(self, other: Search) -> Offer? {
+  claim if result is some(offer) { @has_best_offer(other, offer) } else { @is_done() }
+
   place = try @side.places.get(@costs.size)
   line = other.lines.lowest_at(place.distance)
+  prove every turn in 0..other.costs.size {
+    @via(other, turn, @costs.size) == height(other.lines.added[turn], place.distance)
+  }
+
   Offer { previous: line.id, cost: line.at(place.distance) }
 }
 
 fn Search.settle(edit self, offer: Offer) {
+  proved require not @is_done()
+  claim @follows_from(old self, offer)
+
   place = @costs.size
+  prove every earlier in 0..place { @beyond[earlier] >= @beyond[place] } by {
+    track.weight_splits(@side, earlier, place)
+  }
+
   cost = offer.cost + i128(@side.places[place].distance) * @beyond[place]
   @costs.push(cost)
   @previous.push(offer.previous)

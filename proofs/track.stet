@@ -46,3 +46,29 @@ proof fn visits_serve_each_once(route: Route, order: [Entry], stops: [Stop]) {
     }
   }
 }
+
+pub proof fn weight_splits(side: Side, from: Int, to: Int) {
+  require 0 <= from <= to < side.places.size
+  claim side.weight_beyond(from)
+    == side.run(from, to).sum(entry => entry.stop.weight) + side.weight_beyond(to)
+  claim side.weight_beyond(from) >= side.weight_beyond(to)
+
+  prove side.entries[side.places[from].served..]
+    == side.run(from, to) + side.entries[side.places[to].served..]
+}
+
+proof fn path_serves_its_stretch(near: Trail, far: Trail, place: Int) {
+  require go_together(near, far) and 0 <= place < near.previous.size
+  decreases place + near.previous[place]
+  claim is_permutation(
+    path(near, far, place),
+    near.side.run(0, place) + far.side.run(0, near.previous[place]),
+  )
+
+  if place > 0 {
+    turn = near.previous[place]
+    path_serves_its_stretch(far, near, turn)
+    prove near.side.run(0, place)
+      == near.side.run(0, far.previous[turn]) + near.side.run(far.previous[turn], place)
+  }
+}
