@@ -4,7 +4,7 @@ pub module
 
 import ./deadlines { on_time_order }
 import ./route
-import ./rules { has_exact_times, numbers_fit, serves_each_once }
+import ./rules { has_exact_times, numbers_fit, serves_each_once, total_waiting }
 import ./stop
 import ./track { Track }
 import ./waiting { least_waiting_order }
@@ -49,6 +49,13 @@ pub fn sweep(stops: [Stop], start: Int, first: Direction? = none) -> Route fails
 pub fn least_waiting(stops: [Stop], start: Int) -> Plan fails TooLarge {
   claim succeeds == numbers_fit(stops, start)
   claim if succeeds { is_exact(result, stops, start) }
+
+  // No order of the stops has a lower weighted total.
+  claim every order: List<Stop> {
+    if succeeds and is_permutation(order, stops) {
+      result.route.waiting <= total_waiting(start, order)
+    }
+  }
 
   line = Track.new(stops, start)
   plain = line.sweep(line.nearer_end())

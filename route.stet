@@ -37,6 +37,7 @@ pub fn travel(start: Int, order: [Entry]) -> Route {
   }
 
   claim has_exact_times(result, start)
+  claim result.waiting == total_waiting(start, stops_in(order))
 
   var visits = List<Visit>(), position = start, time = 0, waiting = i128(0)
   visits.reserve(order.size)
@@ -46,7 +47,10 @@ pub fn travel(start: Int, order: [Entry]) -> Route {
       visit.index == order[at].index and visit.stop == order[at].stop
     }
 
-    invariant position == (visits.last()?.stop.position else start)
+    spec so_far = stops_in(order)[..done]
+
+    invariant position == position_after(start, so_far) and time == duration(start, so_far)
+    invariant waiting == total_waiting(start, so_far)
     invariant has_exact_times(Route { visits, turns: [], distance: time, waiting }, start)
 
     time += distance_between(position, entry.stop.position)

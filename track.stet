@@ -5,7 +5,7 @@
 part proofs/track
 
 import ./route { Route, travel }
-import ./rules { gap, has_exact_times, numbers_fit, serves_each_once, stops_in, total_weight }
+import ./rules { gap, has_exact_times, numbers_fit, serves_each_once, stops_in, total_waiting }
 import ./stop { Direction, Entry, Stop, direction_between, distance_between }
 
 // The input's numbers are too large to work with exactly.
@@ -162,6 +162,7 @@ pub fn Track.sweep(self, first: Direction) -> Route {
 pub fn Track.follow(self, order: [Entry]) -> Route {
   proved require is_permutation(order, @entries())
   claim serves_each_once(result, @stops) and has_exact_times(result, @start)
+  claim result.waiting == total_waiting(@start, stops_in(order))
 
   route = travel(@start, order)
   proof reordering_lists_each_once(order, @entries(), @stops)

@@ -10,8 +10,13 @@
 part proofs/waiting
 
 import ./envelope { Envelope, Line, height }
-import ./stop { Entry }
-import ./track { Side, Track, Trail, are_linked }
+import ./proofs/orders {
+  added_waiting, are_sides_of, detour, direct_waiting, place_of, stays_within,
+}
+import ./proofs/runs
+import ./rules { gap, position_after, stops_in, total_waiting, total_weight }
+import ./stop { Entry, Stop }
+import ./track { Side, Track, Trail, are_linked, path, whole_path }
 
 // The search on one side. It settles the places in order, going outward.
 type Search {
@@ -39,6 +44,11 @@ data Offer { previous: Size, cost: i128 }
 
 pub fn least_waiting_order(track: Track) -> List<Entry> {
   claim is_permutation(result, track.entries())
+  claim every order: List<Stop> {
+    if is_permutation(order, track.stops) {
+      total_waiting(track.start, stops_in(result)) <= total_waiting(track.start, order)
+    }
+  }
 
   var down = Search.new(track.down), up = Search.new(track.up)
   loop {
@@ -61,10 +71,21 @@ pub fn least_waiting_order(track: Track) -> List<Entry> {
     }
   }
 
+  prove every order: List<Stop> {
+    if is_permutation(order, track.stops) {
+      total_waiting(track.start, order)
+        >= direct_waiting(track.start, track.stops) + 2 * least_cost(down, up)
+    }
+  } by {
+    no_order_costs_less(track, down, up, order)
+  }
+
   // After a turn at one end, all that's left is the run to the other, which delays nobody.
   if down.costs[track.down.end()] <= up.costs[track.up.end()] {
+    proof zigzag_costs_its_last_turn(track, down, up)
     track.zigzag(down.trail(), up.trail())
   } else {
+    proof zigzag_costs_its_last_turn(track, up, down)
     track.zigzag(up.trail(), down.trail())
   }
 }

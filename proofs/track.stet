@@ -72,3 +72,18 @@ proof fn path_serves_its_stretch(near: Trail, far: Trail, place: Int) {
       == near.side.run(0, far.previous[turn]) + near.side.run(far.previous[turn], place)
   }
 }
+
+pub proof fn Track.zigzag_reorders_stops(self, near: Trail, far: Trail) {
+  require go_together(near, far) and near.previous.size == near.side.places.size
+  require (near.side == @down and far.side == @up) or (near.side == @up and far.side == @down)
+  claim is_permutation(stops_in(@at_start + whole_path(near, far)), @stops)
+
+  end = near.previous.size - 1
+  path_serves_its_stretch(near, far, end)
+  prove near.side.run(0, end) == near.side.entries
+  prove far.side.run(0, near.previous[end])
+      + far.side.run(near.previous[end], far.side.places.size - 1)
+    == far.side.entries
+  prove is_permutation(whole_path(near, far), near.side.entries + far.side.entries)
+  reordering_lists_each_once(@at_start + whole_path(near, far), @entries(), @stops)
+}

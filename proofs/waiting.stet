@@ -76,3 +76,153 @@ proof fn farther_costs_more(search: Search, other: Search, turn: Int, near: Int,
   require 0 <= turn < other.costs.size and 0 <= near <= far < search.side.places.size
   claim search.via(other, turn, near) <= search.via(other, turn, far)
 }
+
+// Both searches have settled all their places.
+spec fn are_finished(near: Search, far: Search) -> Bool {
+  near.is_done() and far.is_done() and near.is_least_after(far) and far.is_least_after(near)
+}
+
+spec fn least_cost(near: Search, far: Search) -> Int {
+  min(near.costs[near.costs.size - 1], far.costs[far.costs.size - 1])
+}
+
+// A turn costs no more than the one before it, plus its distance times the weight that's waiting.
+proof fn cost_is_at_most(near: Search, place: Int, far: Search, turn: Int) {
+  require are_finished(near, far), 0 <= place < near.costs.size, 0 <= turn < far.costs.size
+  claim near.costs[place]
+    <= far.costs[turn] + near.side.places[place].distance * (near.beyond[place] + far.beyond[turn])
+
+  prove near.accepted(place) <= near.via(far, turn, place)
+}
+
+// Follows any order from `done` stops on. So far it has reached `turn` on the far side, and since
+// then `place` on the near one. It has paid at least for that turn, and for any way that it has
+// come back from that place.
+proof fn rest_costs_enough(
+  order: [Stop],
+  done: Int,
+  near: Search,
+  place: Int,
+  far: Search,
+  turn: Int,
+) {
+  require are_finished(near, far), are_sides_of(near.side, far.side, order), 0 <= done <= order.size
+  require stays_within(order[..done], near.side, place), stays_within(order[..done], far.side, turn)
+
+  spec start = near.side.start
+  spec total = total_weight(order)
+  spec position = position_after(start, order[..done])
+  spec distance = near.side.places[place].distance
+  spec outside = near.beyond[place] + far.beyond[turn]
+  spec come_back = 2 * (distance - max(near.side.out(position), 0))
+
+  require added_waiting(start, total, order[..done]) >= 2 * far.costs[turn] + come_back * outside
+  decreases order.size - done
+
+  claim added_waiting(start, total, order) >= 2 * least_cost(near, far)
+
+  orders.outside_is_waiting(order, done, near.side, place, far.side, turn)
+  prove come_back >= 0 and come_back * outside >= 0
+  if done == order.size {
+    prove near.beyond[near.costs.size - 1] == 0 and far.beyond[turn] == 0
+    cost_is_at_most(near, near.costs.size - 1, far, turn)
+    return
+  }
+
+  stop = order[done]
+  step = detour(start, position, stop.position)
+  paid = added_waiting(start, total, order[..done + 1])
+  prove order[..done + 1][..done] == order[..done]
+  prove position_after(start, order[..done + 1]) == stop.position
+  prove paid
+    == added_waiting(start, total, order[..done]) + step * (total - total_weight(order[..done]))
+  prove step >= 0
+  prove paid >= 2 * far.costs[turn] + (come_back + step) * outside
+  if near.side.out(stop.position) > distance {
+    orders.has_a_place(near.side, order, stop)
+    prove paid >= 2 * far.costs[turn]
+    rest_costs_enough(order, done + 1, near, place_of(near.side, stop), far, turn)
+  } else if far.side.out(stop.position) > far.side.places[turn].distance {
+    orders.has_a_place(far.side, order, stop)
+    cost_is_at_most(near, place, far, turn)
+    prove come_back + step == 2 * distance
+    prove paid >= 2 * near.costs[place]
+    rest_costs_enough(order, done + 1, far, place_of(far.side, stop), near, place)
+  } else {
+    prove come_back + step >= 2 * (distance - max(near.side.out(stop.position), 0))
+    rest_costs_enough(order, done + 1, near, place, far, turn)
+  }
+}
+
+proof fn no_order_costs_less(track: Track, down: Search, up: Search, order: [Stop]) {
+  require down.side == track.down and up.side == track.up and are_finished(down, up)
+  require is_permutation(order, track.stops)
+  claim total_waiting(track.start, order)
+    >= direct_waiting(track.start, track.stops) + 2 * least_cost(down, up)
+
+  orders.any_order_has_these_sides(track, order)
+  rest_costs_enough(order, 0, down, 0, up, 0)
+  orders.waiting_is_direct_plus_added(track.start, total_weight(order), order)
+}
+
+// The order that leads to a turn has paid for just the turns before it.
+proof fn path_costs_its_turns(first: [Entry], near: Search, far: Search, place: Int) {
+  spec start = near.side.start
+
+  require are_finished(near, far), 0 <= place < near.costs.size
+  require far.side.start == start and far.side.direction != near.side.direction
+  require every entry in first { entry.stop.position == start }
+
+  spec total = total_weight(stops_in(first)) + near.beyond[0] + far.beyond[0]
+  spec order = stops_in(first + path(near.trail(), far.trail(), place))
+  spec turn = near.previous[place]
+
+  decreases place + turn
+
+  claim near.side.out(position_after(start, order)) == near.side.places[place].distance
+  claim total - total_weight(order) == near.beyond[place] + far.beyond[turn]
+  claim added_waiting(start, total, order) + runs.added_by_turning(start, total, order)
+    == 2 * near.costs[place]
+
+  if place == 0 {
+    prove order == stops_in(first)
+    runs.staying_costs_nothing(start, total, order)
+    return
+  }
+
+  before = stops_in(first + path(far.trail(), near.trail(), turn))
+  prove order == before + stops_in(near.side.run(far.previous[turn], place))
+  path_costs_its_turns(first, far, near, turn)
+  runs.after_run(before, near.side, far.previous[turn], place, total)
+  prove near.accepted(place) == near.via(far, turn, place)
+  prove gap(start, position_after(start, order)) == near.side.places[place].distance
+}
+
+proof fn zigzag_costs_its_last_turn(track: Track, near: Search, far: Search) {
+  require are_finished(near, far)
+  require (near.side == track.down and far.side == track.up)
+    or (near.side == track.up and far.side == track.down)
+
+  spec order = stops_in(track.at_start + whole_path(near.trail(), far.trail()))
+  spec end = near.costs.size - 1
+  claim total_waiting(track.start, order)
+    <= direct_waiting(track.start, track.stops) + 2 * near.costs[end]
+
+  start = track.start
+  total = total_weight(stops_in(track.at_start)) + near.beyond[0] + far.beyond[0]
+  before = stops_in(track.at_start + path(near.trail(), far.trail(), end))
+  (turn, far_end) = (near.previous[end], far.costs.size - 1)
+  prove order == before + stops_in(far.side.run(turn, far_end))
+  prove near.beyond[end] == 0 and far.beyond[far_end] == 0
+  path_costs_its_turns(track.at_start, near, far, end)
+  if turn < far_end {
+    runs.after_run(before, far.side, turn, far_end, total)
+  } else {
+    prove order == before
+  }
+
+  prove total_weight(order) == total and added_waiting(start, total, order) <= 2 * near.costs[end]
+  orders.waiting_is_direct_plus_added(start, total, order)
+  track.zigzag_reorders_stops(near.trail(), far.trail())
+  prove direct_waiting(start, order) == direct_waiting(start, track.stops)
+}

@@ -1,0 +1,78 @@
+// What happens to the times and the waiting when an order is extended by a run along one side.
+import ../rules { duration, gap, position_after, stops_in, total_weight }
+import ../stop { Stop }
+import ../track { Side }
+import ./orders { added_waiting }
+
+pub proof fn staying_costs_nothing(start: Int, total: Int, order: [Stop]) {
+  require every stop in order { stop.position == start }
+  claim position_after(start, order) == start and duration(start, order) == 0
+  claim added_waiting(start, total, order) == 0
+
+  if order.size > 0 { staying_costs_nothing(start, total, order[..order.size - 1]) }
+}
+
+// When the traveler could be back at the start, after serving these stops.
+pub spec fn back_after(start: Int, order: [Stop]) -> Int {
+  duration(start, order) + gap(start, position_after(start, order))
+}
+
+// What turning around after these stops adds to the waiting.
+pub spec fn added_by_turning(start: Int, total: Int, order: [Stop]) -> Int {
+  2 * gap(start, position_after(start, order)) * (total - total_weight(order))
+}
+
+spec fn goes_outward(run: [Stop], side: Side) -> Bool {
+  (every stop in run { side.out(stop.position) > 0 })
+    and every at in 1..run.size { side.out(run[at - 1].position) <= side.out(run[at].position) }
+}
+
+// Only the turn before a run delays anyone.
+proof fn after_going_outward(before: [Stop], run: [Stop], side: Side, total: Int) {
+  spec start = side.start
+
+  require side.out(position_after(start, before)) <= 0, goes_outward(run, side), run.size > 0
+
+  claim duration(start, before + run)
+    == back_after(start, before) + side.out(run[run.size - 1].position)
+  claim added_waiting(start, total, before + run)
+    == added_waiting(start, total, before) + added_by_turning(start, total, before)
+
+  earlier = run[..run.size - 1]
+  prove (before + run)[..before.size + run.size - 1] == before + earlier
+  if run.size > 1 {
+    after_going_outward(before, earlier, side, total)
+  } else {
+    prove before + earlier == before
+  }
+}
+
+proof fn run_goes_outward(side: Side, from: Int, to: Int) {
+  require 0 <= from <= to < side.places.size
+  claim goes_outward(stops_in(side.run(from, to)), side)
+
+  prove every at in 1..side.entries.size {
+    side.out(side.entries[at - 1].stop.position) <= side.out(side.entries[at].stop.position)
+  } by {
+    prove orders.place_of_entry(side, at - 1) <= orders.place_of_entry(side, at)
+  }
+}
+
+pub proof fn after_run(before: [Stop], side: Side, from: Int, to: Int, total: Int) {
+  spec start = side.start
+
+  require side.out(position_after(start, before)) <= 0, 0 <= from < to < side.places.size
+
+  spec after = before + stops_in(side.run(from, to))
+  claim side.out(position_after(start, after)) == side.places[to].distance
+  claim duration(start, after) == back_after(start, before) + side.places[to].distance
+  claim total_weight(after)
+    == total_weight(before) + side.weight_beyond(from) - side.weight_beyond(to)
+  claim added_waiting(start, total, after)
+    == added_waiting(start, total, before) + added_by_turning(start, total, before)
+
+  run_goes_outward(side, from, to)
+  after_going_outward(before, stops_in(side.run(from, to)), side, total)
+  track.weight_splits(side, from, to)
+  prove side.out(side.entries[side.places[to].served - 1].stop.position) == side.places[to].distance
+}
