@@ -9,9 +9,11 @@
 // the other side that works. That only moves outward too, and the search takes linear time.
 part proofs/deadlines
 
-import ./rules { gap, is_met }
+import ./proofs/orders { are_sides_of, place_of, stays_within }
+import ./proofs/runs
+import ./rules { duration, gap, is_met, is_on_time, position_after, stops_in }
 import ./stop { Entry, Stop }
-import ./track { Side, Track, Trail, are_linked }
+import ./track { Side, Track, Trail, are_linked, path, whole_path }
 
 // The search on one side. It reaches the places in order, going outward.
 type Search {
@@ -38,6 +40,21 @@ type Search {
 // Returns none if no order meets the deadlines.
 pub fn on_time_order(track: Track) -> List<Entry>? {
   claim if result is some(order) { is_permutation(order, track.entries()) }
+  claim if result is some(order) { is_on_time(track.start, stops_in(order)) }
+  claim every other: List<Stop> {
+    if is_permutation(other, track.stops) and is_on_time(track.start, other) {
+      result is some(order)
+        and duration(track.start, stops_in(order)) <= duration(track.start, other)
+    }
+  }
+
+  prove every other: List<Stop> {
+    if is_permutation(other, track.stops) and is_on_time(track.start, other) {
+      every entry in track.entries() { not is_hopeless(entry.stop, track.start) }
+    }
+  } by {
+    no_stop_is_hopeless(track, other)
+  }
 
   if track.at_start.any(entry => is_out_of_reach(entry, 0)) { return none }
   var down = try Search.new(track.down), up = try Search.new(track.up)
@@ -51,13 +68,25 @@ pub fn on_time_order(track: Track) -> List<Entry>? {
     if down.back_at.size + up.back_at.size == reached { break }
   }
 
+  prove every other: List<Stop> {
+    if is_permutation(other, track.stops) and is_on_time(track.start, other) {
+      down.has_reached_end()
+        and up.has_reached_end()
+        and duration(track.start, other) >= min(finish_time(down, up), finish_time(up, down))
+    }
+  } by {
+    no_order_is_sooner(track, down, up, other)
+  }
+
   // The last turn is at one end of the line, and the route finishes at the other. Reaching an end
   // means that there's time for that last run, so either both are reached or neither is.
   down_back = try down.back_at.get(track.down.end())
   up_back = try up.back_at.get(track.up.end())
   if down_back - track.down.length() <= up_back - track.up.length() {
+    proof zigzag_is_on_time(track.at_start, down, up)
     track.zigzag(down.trail(), up.trail())
   } else {
+    proof zigzag_is_on_time(track.at_start, up, down)
     track.zigzag(up.trail(), down.trail())
   }
 }

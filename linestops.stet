@@ -4,7 +4,9 @@ pub module
 
 import ./deadlines { on_time_order }
 import ./route
-import ./rules { has_exact_times, numbers_fit, serves_each_once, total_waiting }
+import ./rules {
+  duration, has_exact_times, is_met, is_on_time, numbers_fit, serves_each_once, total_waiting,
+}
 import ./stop
 import ./track { Track }
 import ./waiting { least_waiting_order }
@@ -70,6 +72,18 @@ pub fn least_waiting(stops: [Stop], start: Int) -> Plan fails TooLarge {
 pub fn meet_deadlines(stops: [Stop], start: Int) -> Plan fails TooLarge | Impossible {
   claim (fails TooLarge) == not numbers_fit(stops, start)
   claim if succeeds { is_exact(result, stops, start) }
+
+  // Nobody on the route is served late.
+  claim if succeeds {
+    every visit in result.route.visits { is_met(visit.stop, visit.arrival) }
+  }
+
+  // If any order is on time, the deadlines aren't declared impossible, and the route is no longer.
+  claim every order: List<Stop> {
+    if is_permutation(order, stops) and is_on_time(start, order) {
+      fails TooLarge or (succeeds and result.route.distance <= duration(start, order))
+    }
+  }
 
   line = Track.new(stops, start)
   order = on_time_order(line) else fail Impossible {}

@@ -38,6 +38,10 @@ pub fn travel(start: Int, order: [Entry]) -> Route {
 
   claim has_exact_times(result, start)
   claim result.waiting == total_waiting(start, stops_in(order))
+  claim result.distance == duration(start, stops_in(order))
+  claim every at, visit in result.visits {
+    visit.arrival == duration(start, stops_in(order)[..at + 1])
+  }
 
   var visits = List<Visit>(), position = start, time = 0, waiting = i128(0)
   visits.reserve(order.size)
@@ -51,6 +55,10 @@ pub fn travel(start: Int, order: [Entry]) -> Route {
 
     invariant position == position_after(start, so_far) and time == duration(start, so_far)
     invariant waiting == total_waiting(start, so_far)
+    invariant every at, visit in visits {
+      visit.arrival == duration(start, stops_in(order)[..at + 1])
+    }
+
     invariant has_exact_times(Route { visits, turns: [], distance: time, waiting }, start)
 
     time += distance_between(position, entry.stop.position)

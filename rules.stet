@@ -27,6 +27,10 @@ pub spec fn is_met(stop: Stop, arrival: Int) -> Bool {
   if stop.deadline is some(deadline) { arrival <= deadline }
 }
 
+pub spec fn is_on_time(start: Int, order: [Stop]) -> Bool {
+  every at, stop in order { is_met(stop, duration(start, order[..at + 1])) }
+}
+
 pub spec fn total_weight(stops: [Stop]) -> Int { stops.sum(stop => stop.weight) }
 
 pub spec fn stops_in(entries: [Entry]) -> [Stop] { entries.map(entry => entry.stop) }

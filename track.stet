@@ -5,7 +5,10 @@
 part proofs/track
 
 import ./route { Route, travel }
-import ./rules { gap, has_exact_times, numbers_fit, serves_each_once, stops_in, total_waiting }
+import ./rules {
+  duration, gap, has_exact_times, is_met, is_on_time, numbers_fit, serves_each_once, stops_in,
+  total_waiting,
+}
 import ./stop { Direction, Entry, Stop, direction_between, distance_between }
 
 // The input's numbers are too large to work with exactly.
@@ -163,6 +166,10 @@ pub fn Track.follow(self, order: [Entry]) -> Route {
   proved require is_permutation(order, @entries())
   claim serves_each_once(result, @stops) and has_exact_times(result, @start)
   claim result.waiting == total_waiting(@start, stops_in(order))
+  claim result.distance == duration(@start, stops_in(order))
+  claim if is_on_time(@start, stops_in(order)) {
+    every visit in result.visits { is_met(visit.stop, visit.arrival) }
+  }
 
   route = travel(@start, order)
   proof reordering_lists_each_once(order, @entries(), @stops)

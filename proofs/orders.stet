@@ -1,5 +1,7 @@
 // Facts about any order of a track's stops, whether or not the package would choose it.
-import ../rules { duration, gap, position_after, stops_in, total_waiting, total_weight }
+import ../rules {
+  duration, gap, is_met, is_on_time, position_after, stops_in, total_waiting, total_weight,
+}
 import ../stop { Stop }
 import ../track { Place, Side, Track }
 
@@ -154,4 +156,47 @@ pub proof fn waiting_is_direct_plus_added(start: Int, total: Int, order: [Stop])
   if order.size > 0 {
     waiting_is_direct_plus_added(start, total, order[..order.size - 1])
   }
+}
+
+// Going by way of other stops is never quicker than going straight.
+pub proof fn no_shortcut(start: Int, order: [Stop], done: Int, at: Int) {
+  require 0 <= done <= at < order.size
+  decreases at
+  claim duration(start, order[..at + 1])
+    >= duration(start, order[..done])
+      + gap(position_after(start, order[..done]), order[at].position)
+
+  prove order[..at + 1][..at] == order[..at]
+
+  if done < at { no_shortcut(start, order, done, at - 1) }
+}
+
+// In an order that's on time, there's always time to go straight to any stop that's still waiting.
+pub proof fn has_time_for(start: Int, order: [Stop], done: Int, stop: Stop) {
+  require is_on_time(start, order),
+    0 <= done <= order.size,
+    order.has(stop),
+    not order[..done].has(stop)
+  claim is_met(
+    stop,
+    duration(start, order[..done]) + gap(position_after(start, order[..done]), stop.position),
+  )
+
+  if order.find(stop) is some(at) { no_shortcut(start, order, done, at) }
+}
+
+pub proof fn entry_is_in_order(side: Side, order: [Stop], at: Int) {
+  require is_side_of(side, order), 0 <= at < side.entries.size
+  claim order.has(side.entries[at].stop)
+
+  prove stops_in(side.entries)[at] == side.entries[at].stop
+}
+
+// An order that has every stop has reached the end of each side.
+pub proof fn reaches_the_end(side: Side, order: [Stop], place: Int) {
+  require is_side_of(side, order), stays_within(order, side, place)
+  claim place == side.places.size - 1
+
+  served_means_within(side, place)
+  if place < side.places.size - 1 { entry_is_in_order(side, order, side.places[place].served) }
 }

@@ -1,5 +1,5 @@
 // What happens to the times and the waiting when an order is extended by a run along one side.
-import ../rules { duration, gap, position_after, stops_in, total_weight }
+import ../rules { duration, gap, is_met, is_on_time, position_after, stops_in, total_weight }
 import ../stop { Stop }
 import ../track { Side }
 import ./orders { added_waiting }
@@ -75,4 +75,39 @@ pub proof fn after_run(before: [Stop], side: Side, from: Int, to: Int, total: In
   after_going_outward(before, stops_in(side.run(from, to)), side, total)
   track.weight_splits(side, from, to)
   prove side.out(side.entries[side.places[to].served - 1].stop.position) == side.places[to].distance
+}
+
+// A run is on time if each of its stops can wait until the traveler is back, and then has come out.
+pub proof fn run_is_on_time(before: [Stop], side: Side, from: Int, to: Int) {
+  spec start = side.start
+
+  require side.out(position_after(start, before)) <= 0, 0 <= from <= to < side.places.size
+
+  spec run = stops_in(side.run(from, to))
+
+  require is_on_time(start, before)
+  require every stop in run {
+    is_met(stop, back_after(start, before) + side.out(stop.position))
+  }
+
+  claim is_on_time(start, before + run)
+
+  run_goes_outward(side, from, to)
+  after = before + run
+  prove every at in 0..before.size { after[..at + 1] == before[..at + 1] }
+  prove every at in before.size..after.size {
+    is_met(after[at], duration(start, after[..at + 1]))
+  } by {
+    prove after[..at + 1] == before + run[..at + 1 - before.size]
+    after_going_outward(before, run[..at + 1 - before.size], side, 0)
+  }
+}
+
+pub proof fn staying_is_on_time(start: Int, order: [Stop]) {
+  require every stop in order { stop.position == start and is_met(stop, 0) }
+  claim is_on_time(start, order)
+
+  prove every at in 0..order.size { duration(start, order[..at + 1]) == 0 } by {
+    staying_costs_nothing(start, 0, order[..at + 1])
+  }
 }
