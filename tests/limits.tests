@@ -1,0 +1,33 @@
+// Small cases are stretched until they only just fit, and their answers have to stretch with them.
+import linestops { Impossible, Stop, least_waiting, meet_deadlines }
+import ./model { Sample, stops_of }
+
+fn largest_stretch(stops: [Stop]) -> Int {
+  Int.max_value() / max(stops.sum(stop => 2 * stop.position.abs()), 1)
+}
+
+test "least waiting is exact with the largest distances and weights" (samples: List<Sample>) {
+  stops = stops_of(samples)
+  stretch = largest_stretch(stops)
+  load = Int.max_value() / max(stops.sum(stop => stop.weight), 1)
+  large = stops.map(stop => Stop { position: stop.position * stretch, weight: stop.weight * load })
+  expect least_waiting(large, 0).route.waiting
+    == i128(model.least_waiting_by_stretches(stops, 0)) * stretch * load
+}
+
+test "deadlines are exact with the largest distances" (samples: List<Sample>) {
+  stops = stops_of(samples)
+  stretch = largest_stretch(stops)
+
+  // No route is as long as the largest Int, so that stands for any later deadline.
+  large = stops.map(stop => Stop {
+    position: stop.position * stretch,
+    deadline: stop.deadline.map(deadline => deadline.checked_mul(stretch) else Int.max_value()),
+  })
+
+  if model.soonest_finish_by_stretches(stops, 0) is some(finish) {
+    expect meet_deadlines(large, 0).route.distance == finish * stretch
+  } else {
+    expect meet_deadlines(large, 0) fails Impossible {}
+  }
+}
