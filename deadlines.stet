@@ -61,6 +61,7 @@ pub fn on_time_order(track: Track) -> List<Entry>? {
   loop {
     invariant down.side == track.down and up.side == track.up
     invariant down.is_soonest_after(up) and up.is_soonest_after(down)
+    decreases track.down.places.size + track.up.places.size - down.back_at.size - up.back_at.size
 
     reached = down.back_at.size + up.back_at.size
     down.extend(up)

@@ -38,6 +38,7 @@ pub fn Plan.extra_distance(self) -> Int { @route.distance - @sweep.distance }
 // Goes to one end of the line and then to the other. Unless `first` says which way to set out, it
 // begins with the nearer end.
 pub fn sweep(stops: [Stop], start: Int, first: Direction? = none) -> Route fails TooLarge {
+  claim terminates
   claim succeeds == numbers_fit(stops, start)
   claim if succeeds {
     serves_each_once(result, stops) and has_exact_times(result, start)
@@ -49,6 +50,7 @@ pub fn sweep(stops: [Stop], start: Int, first: Direction? = none) -> Route fails
 
 // Finds the order with the lowest sum of weight times arrival. It pays no heed to deadlines.
 pub fn least_waiting(stops: [Stop], start: Int) -> Plan fails TooLarge {
+  claim terminates
   claim succeeds == numbers_fit(stops, start)
   claim if succeeds { is_exact(result, stops, start) }
 
@@ -70,6 +72,7 @@ pub fn least_waiting(stops: [Stop], start: Int) -> Plan fails TooLarge {
 // Finds an order that meets every deadline, and finishes as soon as any such order can. It pays no
 // heed to weights.
 pub fn meet_deadlines(stops: [Stop], start: Int) -> Plan fails TooLarge | Impossible {
+  claim terminates
   claim (fails TooLarge) == not numbers_fit(stops, start)
   claim if succeeds { is_exact(result, stops, start) }
 

@@ -190,6 +190,7 @@ pub fn Track.zigzag(self, last_turn: Trail, finish: Trail) -> List<Entry> {
   while place > 0 {
     invariant go_together(near, far) and place < near.previous.size
     invariant path(near, far, place) + backward.reversed() == whole_path(last_turn, finish)
+    decreases place + near.previous[place]
 
     turn = near.previous[place]
     backward.append(near.side.between(far.previous[turn], place).reversed())

@@ -54,6 +54,7 @@ pub fn least_waiting_order(track: Track) -> List<Entry> {
   loop {
     invariant down.side == track.down and up.side == track.up
     invariant down.is_in_step_with(up) and up.is_in_step_with(down)
+    decreases track.down.places.size + track.up.places.size - down.costs.size - up.costs.size
 
     // As in Dijkstra's algorithm, the cheaper offer is final, since later turns only add to a cost.
     down_offer = down.next_offer(up)
