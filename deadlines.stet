@@ -11,7 +11,7 @@ part proofs/deadlines
 
 import ./proofs/orders { are_sides_of, place_of, stays_within }
 import ./proofs/runs
-import ./rules { duration, gap, is_met, is_on_time, position_after, stops_in }
+import ./rules { duration, gap, is_met, is_on_time, position_after, round_trips, stops_in }
 import ./stop { Entry, Stop }
 import ./track { Side, Track, Trail, are_linked, path, whole_path }
 
@@ -58,6 +58,7 @@ pub fn on_time_order(track: Track) -> List<Entry>? {
 
   if track.at_start.any(entry => is_out_of_reach(entry, 0)) { return none }
   var down = try Search.new(track.down), up = try Search.new(track.up)
+  proof track.trips_fit()
   loop {
     invariant down.side == track.down and up.side == track.up
     invariant down.is_soonest_after(up) and up.is_soonest_after(down)
@@ -132,6 +133,7 @@ fn is_in_time(time: Int, limit: Int?) -> Bool { not (limit is some(latest) and t
 // Reaches all the places that it can from those that the other side has reached. A trip out and
 // back has to leave time for the stops that are still waiting over there.
 fn Search.extend(edit self, other: Search) {
+  proved require trips_fit(@side, other.side)
   proved require @is_soonest_after(other) and other.is_soonest_after(self)
   claim @is_soonest_after(other) and other.is_soonest_after(self)
   claim @side == old @side and @back_at.size >= old @back_at.size and @is_stuck(other)
@@ -140,6 +142,7 @@ fn Search.extend(edit self, other: Search) {
     invariant @back_at.size >= old @back_at.size
     invariant @is_soonest_after(other) and other.is_soonest_after(self)
 
+    proof next_time_fits(self, other)
     back = other.back_at[@candidate] + 2 * @side.places[@back_at.size].distance
     if is_in_time(back, other.leave_by[@candidate]) {
       @back_at.push(back)

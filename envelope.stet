@@ -1,8 +1,9 @@
 // Finds the lowest of many straight lines at a given x, without looking at them all. This is often
 // called the convex hull trick.
 
-// The caller has to keep each line's height within an i128, at every x that it asks about.
+// The limits keep a line's height within an i128 at any x.
 pub data Line { id: Size, intercept: i128, slope: Int }
+  where 0 <= intercept <= i128(1) << 126 and slope >= 0
 
 pub fn Line.at(self, x: Int) -> i128 {
   claim result == height(self, x)

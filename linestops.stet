@@ -39,6 +39,7 @@ pub fn Plan.extra_distance(self) -> Int { @route.distance - @sweep.distance }
 // begins with the nearer end.
 pub fn sweep(stops: [Stop], start: Int, first: Direction? = none) -> Route fails TooLarge {
   claim terminates
+  claim never panics
   claim succeeds == numbers_fit(stops, start)
   claim if succeeds {
     serves_each_once(result, stops) and has_exact_times(result, start)
@@ -51,6 +52,7 @@ pub fn sweep(stops: [Stop], start: Int, first: Direction? = none) -> Route fails
 // Finds the order with the lowest sum of weight times arrival. It pays no heed to deadlines.
 pub fn least_waiting(stops: [Stop], start: Int) -> Plan fails TooLarge {
   claim terminates
+  claim never panics
   claim succeeds == numbers_fit(stops, start)
   claim if succeeds { is_exact(result, stops, start) }
 
@@ -73,6 +75,7 @@ pub fn least_waiting(stops: [Stop], start: Int) -> Plan fails TooLarge {
 // heed to weights.
 pub fn meet_deadlines(stops: [Stop], start: Int) -> Plan fails TooLarge | Impossible {
   claim terminates
+  claim never panics
   claim (fails TooLarge) == not numbers_fit(stops, start)
   claim if succeeds { is_exact(result, stops, start) }
 

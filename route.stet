@@ -1,5 +1,8 @@
 // Works out what happens when stops are served in a given order.
-import ./rules { duration, has_exact_times, position_after, stops_in, total_waiting }
+import ./rules {
+  duration, has_exact_times, gap, numbers_fit, position_after, round_trips, stops_in, total_waiting,
+  total_weight,
+}
 import ./stop { Direction, Entry, Stop, direction_between, distance_between }
 
 pub data Visit {
@@ -28,9 +31,9 @@ pub fn Route.order(self) -> List<Size> { @visits.map(visit => visit.index) }
 // Returns the visits that miss their deadlines.
 pub fn Route.late(self) -> List<Visit> { @visits.filter(visit => visit.is_late()) }
 
-// Goes straight from each stop to the next. The distance has to fit in an Int, and so does the sum
-// of the weights.
+// Goes straight from each stop to the next.
 pub fn travel(start: Int, order: [Entry]) -> Route {
+  proved require numbers_fit(stops_in(order), start)
   claim result.visits.size == order.size
   claim every at, visit in result.visits {
     visit.index == order[at].index and visit.stop == order[at].stop
@@ -60,7 +63,10 @@ pub fn travel(start: Int, order: [Entry]) -> Route {
     }
 
     invariant has_exact_times(Route { visits, turns: [], distance: time, waiting }, start)
+    invariant 0 <= time and time + gap(start, position) <= round_trips(start, so_far)
+    invariant 0 <= waiting <= total_weight(so_far) * Int.max_value()
 
+    prove numbers_fit(stops_in(order)[..done + 1], start)
     time += distance_between(position, entry.stop.position)
     position = entry.stop.position
     waiting += i128(entry.stop.weight) * time

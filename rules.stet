@@ -35,10 +35,13 @@ pub spec fn total_weight(stops: [Stop]) -> Int { stops.sum(stop => stop.weight) 
 
 pub spec fn stops_in(entries: [Entry]) -> [Stop] { entries.map(entry => entry.stop) }
 
+pub spec fn round_trips(start: Int, stops: [Stop]) -> Int {
+  stops.sum(stop => 2 * gap(start, stop.position))
+}
+
 // Whether the times and the weights are small enough to work with.
 pub spec fn numbers_fit(stops: [Stop], start: Int) -> Bool {
-  stops.sum(stop => 2 * gap(start, stop.position)) <= Int.max_value()
-    and total_weight(stops) <= Int.max_value()
+  round_trips(start, stops) <= Int.max_value() and total_weight(stops) <= Int.max_value()
 }
 
 // Each stop has exactly one visit, and there are no other visits.

@@ -6,8 +6,8 @@ part proofs/track
 
 import ./route { Route, travel }
 import ./rules {
-  duration, gap, has_exact_times, is_met, is_on_time, numbers_fit, serves_each_once, stops_in,
-  total_waiting,
+  duration, gap, has_exact_times, is_met, is_on_time, numbers_fit, round_trips, serves_each_once,
+  stops_in, total_waiting,
 }
 import ./stop { Direction, Entry, Stop, direction_between, distance_between }
 
@@ -40,6 +40,7 @@ pub type Side {
   pub readonly places: List<Place>,
 }
   claim every entry in @entries { @out(entry.stop.position) > 0 }
+  claim numbers_fit(stops_in(@entries), @start)
   claim are_places_of(@places, @entries, @start)
   claim @places[@places.size - 1].served == @entries.size
 
@@ -53,7 +54,7 @@ pub type Track {
   claim every entry in @at_start { entry.stop.position == @start }
   claim @down.start == @start and @down.direction == :down
   claim @up.start == @start and @up.direction == :up
-  claim lists_each_once(@entries(), @stops)
+  claim lists_each_once(@entries(), @stops) and numbers_fit(@stops, @start)
 
 // What a search found on one side. For a turn at each place that it reached, `previous` says at
 // which of the other side's places the turn before it is, or 0 if there isn't any.
@@ -65,6 +66,7 @@ pub fn Track.new(stops: [Stop], start: Int) -> Track fails TooLarge {
 
   check_numbers(stops, start)
   entries = List.filled_by(stops.size, index => Entry { index, stop: stops[index] })
+  prove stops_in(entries) == stops
   at_start = entries.filter(entry => entry.stop.position == start)
   down = Side.new(entries, start, :down)
   up = Side.new(entries, start, :up)
@@ -80,25 +82,31 @@ pub fn Track.new(stops: [Stop], start: Int) -> Track fails TooLarge {
 fn check_numbers(stops: [Stop], start: Int) fails TooLarge {
   claim succeeds == numbers_fit(stops, start)
 
-  var round_trips = i128(0), weight = i128(0)
+  var trips = i128(0), weight = i128(0)
   for stop in stops {
-    round_trips += 2 * (i128(stop.position) - start).abs()
+    trips += 2 * (i128(stop.position) - start).abs()
     weight += stop.weight
   }
 
-  if round_trips > Int.max_value() { fail :distances }
+  if trips > Int.max_value() { fail :distances }
   if weight > Int.max_value() { fail :weights }
 }
 
 fn Side.new(all: [Entry], start: Int, direction: Direction) -> Side {
-  proved require every entry in all { gap(start, entry.stop.position) <= Int.max_value() }
+  proved require numbers_fit(stops_in(all), start)
   claim result.start == start and result.direction == direction
   claim is_permutation(
     result.entries,
     all.filter(entry => outward(start, direction, entry.stop.position) > 0),
   )
 
+  prove every at, entry in all {
+    2 * gap(start, stops_in(all)[at].position) <= Int.max_value()
+      and stops_in(all)[at] == entry.stop
+  }
+
   var entries = all.filter(entry => direction_between(start, entry.stop.position) == direction)
+  prove numbers_fit(stops_in(entries), start)
   entries.sort_by_int(entry => distance_between(start, entry.stop.position))
   places = places_of(entries, start)
   Side { start, direction, entries, places }
@@ -171,8 +179,8 @@ pub fn Track.follow(self, order: [Entry]) -> Route {
     every visit in result.visits { is_met(visit.stop, visit.arrival) }
   }
 
-  route = travel(@start, order)
   proof reordering_lists_each_once(order, @entries(), @stops)
+  route = travel(@start, order)
   proof visits_serve_each_once(route, order, @stops)
   route
 }
@@ -238,7 +246,7 @@ pub spec fn lists_each_once(entries: [Entry], stops: [Stop]) -> Bool {
 // The weight of the stops that are farther out than a place.
 pub spec fn Side.weight_beyond(self, place: Int) -> Int {
   require 0 <= place < @places.size
-  claim result >= 0
+  claim 0 <= result <= Int.max_value()
 
   @entries[@places[place].served..].sum(entry => entry.stop.weight)
 }
@@ -280,4 +288,11 @@ pub spec fn Side.run(self, from: Int, to: Int) -> [Entry] {
   require 0 <= from <= to < @places.size
 
   @entries[@places[from].served..@places[to].served]
+}
+
+// The round trips to the stops that are no farther out than a place.
+pub spec fn Side.trips_within(self, place: Int) -> Int {
+  require 0 <= place < @places.size
+
+  round_trips(@start, stops_in(@run(0, place)))
 }

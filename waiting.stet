@@ -120,7 +120,11 @@ fn weights_beyond(side: Side) -> List<Int> {
 
 // Returns the best way to the first unsettled place from those that the other side has settled.
 fn Search.next_offer(self, other: Search) -> Offer? {
-  claim if result is some(offer) { @has_best_offer(other, offer) } else { @is_done() }
+  claim if result is some(offer) {
+    @has_best_offer(other, offer) and 0 <= offer.cost <= 1 << 125
+  } else {
+    @is_done()
+  }
 
   place = try @side.places.get(@costs.size)
   line = other.lines.lowest_at(place.distance)
@@ -128,11 +132,13 @@ fn Search.next_offer(self, other: Search) -> Offer? {
     @via(other, turn, @costs.size) == height(other.lines.added[turn], place.distance)
   }
 
+  proof track.distances_fit(@side)
+  prove @via(other, 0, @costs.size) <= 1 << 125
   Offer { previous: line.id, cost: line.at(place.distance) }
 }
 
 fn Search.settle(edit self, offer: Offer) {
-  proved require not @is_done()
+  proved require not @is_done() and 0 <= offer.cost <= 1 << 125
   claim @follows_from(old self, offer)
 
   place = @costs.size
@@ -140,6 +146,7 @@ fn Search.settle(edit self, offer: Offer) {
     track.weight_splits(@side, earlier, place)
   }
 
+  proof track.distances_fit(@side)
   cost = offer.cost + i128(@side.places[place].distance) * @beyond[place]
   @costs.push(cost)
   @previous.push(offer.previous)

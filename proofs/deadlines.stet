@@ -242,3 +242,38 @@ proof fn zigzag_is_on_time(first: [Entry], near: Search, far: Search) {
     prove order == before
   }
 }
+
+spec fn trips_fit(near: Side, far: Side) -> Bool {
+  round_trips(near.start, stops_in(near.entries)) + round_trips(far.start, stops_in(far.entries))
+    <= Int.max_value()
+}
+
+// A trail takes no longer than a round trip to each stop that it serves.
+proof fn back_within_trips(near: Search, far: Search, place: Int) {
+  require near.is_soonest_after(far), far.is_soonest_after(near), 0 <= place < near.back_at.size
+
+  spec turn = near.previous[place]
+
+  decreases place + turn
+
+  claim 0 <= near.back_at[place] <= near.side.trips_within(place) + far.side.trips_within(turn)
+
+  if place > 0 {
+    back_within_trips(far, near, turn)
+    track.trips_grow(near.side, far.previous[turn], place)
+  }
+}
+
+proof fn next_time_fits(near: Search, far: Search) {
+  require near.is_soonest_after(far), far.is_soonest_after(near), not near.is_stuck(far)
+  require trips_fit(near.side, far.side)
+  claim 0 <= far.back_at[near.candidate]
+    and near.via(far, near.candidate, near.back_at.size) <= Int.max_value()
+
+  back_within_trips(far, near, near.candidate)
+  track.trips_grow(near.side, far.previous[near.candidate], near.back_at.size)
+  prove near.side.trips_within(near.back_at.size)
+    <= round_trips(near.side.start, stops_in(near.side.entries))
+  prove far.side.trips_within(near.candidate)
+    <= round_trips(far.side.start, stops_in(far.side.entries))
+}

@@ -87,3 +87,33 @@ pub proof fn Track.zigzag_reorders_stops(self, near: Trail, far: Trail) {
   prove is_permutation(whole_path(near, far), near.side.entries + far.side.entries)
   reordering_lists_each_once(@at_start + whole_path(near, far), @entries(), @stops)
 }
+
+pub proof fn trips_grow(side: Side, from: Int, to: Int) {
+  require 0 <= from < to < side.places.size
+  claim side.trips_within(from) + 2 * side.places[to].distance <= side.trips_within(to)
+
+  run = stops_in(side.run(from, to))
+  prove stops_in(side.run(0, to)) == stops_in(side.run(0, from)) + run
+  prove run[run.size - 1] == side.entries[side.places[to].served - 1].stop
+  prove gap(side.start, run[run.size - 1].position) == side.places[to].distance
+}
+
+pub proof fn distances_fit(side: Side) {
+  claim every place in side.places { 0 <= 2 * place.distance <= Int.max_value() }
+
+  prove every place in 1..side.places.size {
+    2 * side.places[place].distance <= Int.max_value()
+  } by {
+    trips_grow(side, 0, place)
+  }
+}
+
+pub proof fn Track.trips_fit(self) {
+  claim round_trips(@start, stops_in(@down.entries)) + round_trips(@start, stops_in(@up.entries))
+    <= Int.max_value()
+
+  prove stops_in(@entries())
+    == stops_in(@at_start) + stops_in(@down.entries) + stops_in(@up.entries)
+
+  permutation_sum(stops_in(@entries()), @stops, stop => 2 * gap(@start, stop.position))
+}
