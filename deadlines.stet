@@ -107,16 +107,11 @@ fn Search.new(side: Side) -> Search? {
   var leave_by = List<Int?>.filled(side.places.size, none), latest: Int? = none
   for place in reverse 0..side.end() {
     invariant leave_by.size == side.places.size and leave_by[place] == latest and allows(latest, 0)
-    invariant every done in place..leave_by.size {
-      is_limit_for(leave_by[done], side, side.places[done].served)
-    }
 
     distance = side.places[place + 1].distance
     for at, entry in reverse side.between(place, place + 1) {
       invariant allows(latest, 0) and is_limit_for(latest, side, side.places[place].served + at)
 
-      prove entry == side.entries[side.places[place].served + at]
-        and side.out(entry.stop.position) == distance
       if is_out_of_reach(entry, distance) { return none }
       deadline = entry.stop.deadline else continue
       if is_in_time(deadline - distance, latest) { latest = deadline - distance }

@@ -58,9 +58,6 @@ pub fn travel(start: Int, order: [Entry]) -> Route {
 
     invariant position == position_after(start, so_far) and time == duration(start, so_far)
     invariant waiting == total_waiting(start, so_far)
-    invariant every at, visit in visits {
-      visit.arrival == duration(start, stops_in(order)[..at + 1])
-    }
 
     invariant has_exact_times(Route { visits, turns: [], distance: time, waiting }, start)
     invariant 0 <= time and time + gap(start, position) <= round_trips(start, so_far)

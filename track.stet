@@ -71,7 +71,6 @@ pub fn Track.new(stops: [Stop], start: Int) -> Track fails TooLarge {
   down = Side.new(entries, start, :down)
   up = Side.new(entries, start, :up)
 
-  proof three_way_split(entries, start)
   proof numbering_lists_each_once(entries, stops)
   proof reordering_lists_each_once(at_start + down.entries + up.entries, entries, stops)
   Track { stops: proof_only(stops), start, at_start, down, up }

@@ -52,7 +52,6 @@ pub fn least_waiting_order(track: Track) -> List<Entry> {
 
   var down = Search.new(track.down), up = Search.new(track.up)
   loop {
-    invariant down.side == track.down and up.side == track.up
     invariant down.is_in_step_with(up) and up.is_in_step_with(down)
     decreases track.down.places.size + track.up.places.size - down.costs.size - up.costs.size
 
@@ -60,6 +59,7 @@ pub fn least_waiting_order(track: Track) -> List<Entry> {
     down_offer = down.next_offer(up)
     up_offer = up.next_offer(down)
     if down_offer is some(offer) and not (up_offer is some(rival) and rival.cost < offer.cost) {
+      // The same reasoning holds on both sides.
       spec before = down
       down.settle(offer)
       proof settling_keeps_in_step(before, down, up, offer)
@@ -142,9 +142,7 @@ fn Search.settle(edit self, offer: Offer) {
   claim @follows_from(old self, offer)
 
   place = @costs.size
-  prove every earlier in 0..place { @beyond[earlier] >= @beyond[place] } by {
-    track.weight_splits(@side, earlier, place)
-  }
+  prove every earlier in 0..place { @beyond[earlier] >= @beyond[place] }
 
   proof track.distances_fit(@side)
   cost = offer.cost + i128(@side.places[place].distance) * @beyond[place]

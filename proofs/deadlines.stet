@@ -77,9 +77,6 @@ proof fn is_reached_by(near: Search, place: Int, far: Search, turn: Int) {
   require are_finished(near, far), 0 <= place < near.side.places.size, 0 <= turn < far.back_at.size
   require near.can_follow(far, turn, place)
   claim place < near.back_at.size and near.back_at[place] <= near.via(far, turn, place)
-
-  prove place < near.back_at.size
-  prove near.previous[place] <= turn
 }
 
 // An order that's on time could head back to the start in time for the far side's waiting stops.
@@ -98,11 +95,8 @@ proof fn leaves_in_time(order: [Stop], done: Int, far: Search, turn: Int, time: 
   prove every at in side.places[turn].served..side.entries.size {
     is_met(side.entries[at].stop, time + side.out(side.entries[at].stop.position))
   } by {
-    orders.entry_is_in_order(side, order, at)
     orders.has_time_for(start, order, done, side.entries[at].stop)
   }
-
-  prove is_limit_for(far.leave_by[turn], side, side.places[turn].served)
 }
 
 // Follows any order that's on time, from `done` stops on. So far it has reached `turn` on the far
@@ -133,7 +127,6 @@ proof fn rest_is_no_sooner(
 
   leaves_in_time(order, done, far, turn, near.via(far, turn, place))
   is_reached_by(near, place, far, turn)
-  prove near.side.out(position) <= near.side.places[place].distance
   if done == order.size {
     orders.reaches_the_end(near.side, order, place)
     orders.reaches_the_end(far.side, order, turn)
@@ -141,10 +134,6 @@ proof fn rest_is_no_sooner(
   }
 
   stop = order[done]
-  prove order[..done + 1][..done] == order[..done]
-  prove position_after(start, order[..done + 1]) == stop.position
-  prove duration(start, order[..done + 1])
-    == duration(start, order[..done]) + gap(position, stop.position)
   if near.side.out(stop.position) > near.side.places[place].distance {
     orders.has_a_place(near.side, order, stop)
     rest_is_no_sooner(order, done + 1, near, place_of(near.side, stop), far, turn)
@@ -171,7 +160,6 @@ proof fn no_stop_is_hopeless(track: Track, order: [Stop]) {
   claim every entry in track.entries() { not is_hopeless(entry.stop, track.start) }
 
   prove every entry in track.entries() { not is_hopeless(entry.stop, track.start) } by {
-    prove track.stops.has(entry.stop)
     orders.has_time_for(track.start, order, 0, entry.stop)
   }
 }
@@ -186,7 +174,6 @@ proof fn run_within_limit(before: [Stop], search: Search, from: Int, to: Int) {
 
   claim is_on_time(side.start, before + stops_in(side.run(from, to)))
 
-  prove is_limit_for(search.leave_by[from], side, side.places[from].served)
   runs.run_is_on_time(before, side, from, to)
 }
 
@@ -206,7 +193,6 @@ proof fn path_is_on_time(first: [Entry], near: Search, far: Search, place: Int) 
   claim is_on_time(start, order) and runs.back_after(start, order) == near.back_at[place]
 
   if place == 0 {
-    prove order == stops_in(first)
     runs.staying_costs_nothing(start, 0, order)
     runs.staying_is_on_time(start, order)
     return
@@ -215,7 +201,6 @@ proof fn path_is_on_time(first: [Entry], near: Search, far: Search, place: Int) 
   before = stops_in(first + path(far.trail(), near.trail(), turn))
   prove order == before + stops_in(near.side.run(far.previous[turn], place))
   path_is_on_time(first, far, near, turn)
-  prove far.can_follow(near, far.previous[turn], turn)
   run_within_limit(before, near, far.previous[turn], place)
   runs.after_run(before, near.side, far.previous[turn], place, 0)
 }
@@ -232,15 +217,9 @@ proof fn zigzag_is_on_time(first: [Entry], near: Search, far: Search) {
   (end, far_end) = (near.back_at.size - 1, far.side.places.size - 1)
   turn = near.previous[end]
   before = stops_in(first + path(near.trail(), far.trail(), end))
-  prove order == before + stops_in(far.side.run(turn, far_end))
   path_is_on_time(first, near, far, end)
-  prove near.can_follow(far, turn, end)
   run_within_limit(before, far, turn, far_end)
-  if turn < far_end {
-    runs.after_run(before, far.side, turn, far_end, 0)
-  } else {
-    prove order == before
-  }
+  if turn < far_end { runs.after_run(before, far.side, turn, far_end, 0) }
 }
 
 spec fn trips_fit(near: Side, far: Side) -> Bool {

@@ -39,7 +39,6 @@ proof fn side_is_what_lies_its_way(side: Side, others: [Stop], order: [Stop]) {
 
   own = stops_in(side.entries)
   prove others.filter(stop => side.out(stop.position) > 0) == []
-  prove own.filter(stop => side.out(stop.position) > 0) == own
   permutation_filter(others + own, order, stop => side.out(stop.position) > 0)
 }
 
@@ -75,8 +74,6 @@ pub proof fn has_a_place(side: Side, order: [Stop], stop: Stop) {
   claim 0 < place_of(side, stop) < side.places.size
   claim side.places[place_of(side, stop)].distance == side.out(stop.position)
 
-  prove stops_in(side.entries).has(stop)
-
   if stops_in(side.entries).find(stop) is some(at) {
     prove side.places[place_of_entry(side, at)].distance == side.out(stop.position)
   }
@@ -101,10 +98,6 @@ proof fn weight_beyond_is_by_distance(side: Side, order: [Stop], place: Int) {
   served_means_within(side, place)
   prove weight_past(own[..served], side, distance) == 0
   prove weight_past(own[served..], side, distance) == side.weight_beyond(place)
-  prove weight_past(own, side, distance) == side.weight_beyond(place)
-  filtered = order.filter(stop => side.out(stop.position) > 0)
-  prove weight_past(filtered, side, distance) == weight_past(own, side, distance)
-  prove weight_past(filtered, side, distance) == weight_past(order, side, distance)
 }
 
 // The stops outside the visited stretch are all still waiting.
@@ -124,8 +117,6 @@ pub proof fn outside_is_waiting(
   (near_end, far_end) = (near.places[place].distance, far.places[turn].distance)
   weight_beyond_is_by_distance(near, order, place)
   weight_beyond_is_by_distance(far, order, turn)
-  prove weight_past(order[..done], near, near_end) == 0
-  prove weight_past(order[..done], far, far_end) == 0
   prove weight_past(order[done..], near, near_end) + weight_past(order[done..], far, far_end)
     <= total_weight(order[done..])
 }
@@ -166,8 +157,6 @@ pub proof fn no_shortcut(start: Int, order: [Stop], done: Int, at: Int) {
     >= duration(start, order[..done])
       + gap(position_after(start, order[..done]), order[at].position)
 
-  prove order[..at + 1][..at] == order[..at]
-
   if done < at { no_shortcut(start, order, done, at - 1) }
 }
 
@@ -198,5 +187,4 @@ pub proof fn reaches_the_end(side: Side, order: [Stop], place: Int) {
   claim place == side.places.size - 1
 
   served_means_within(side, place)
-  if place < side.places.size - 1 { entry_is_in_order(side, order, side.places[place].served) }
 }

@@ -39,12 +39,7 @@ proof fn after_going_outward(before: [Stop], run: [Stop], side: Side, total: Int
     == added_waiting(start, total, before) + added_by_turning(start, total, before)
 
   earlier = run[..run.size - 1]
-  prove (before + run)[..before.size + run.size - 1] == before + earlier
-  if run.size > 1 {
-    after_going_outward(before, earlier, side, total)
-  } else {
-    prove before + earlier == before
-  }
+  if run.size > 1 { after_going_outward(before, earlier, side, total) }
 }
 
 proof fn run_goes_outward(side: Side, from: Int, to: Int) {
@@ -73,8 +68,6 @@ pub proof fn after_run(before: [Stop], side: Side, from: Int, to: Int, total: In
 
   run_goes_outward(side, from, to)
   after_going_outward(before, stops_in(side.run(from, to)), side, total)
-  track.weight_splits(side, from, to)
-  prove side.out(side.entries[side.places[to].served - 1].stop.position) == side.places[to].distance
 }
 
 // A run is on time if each of its stops can wait until the traveler is back, and then has come out.
@@ -94,11 +87,9 @@ pub proof fn run_is_on_time(before: [Stop], side: Side, from: Int, to: Int) {
 
   run_goes_outward(side, from, to)
   after = before + run
-  prove every at in 0..before.size { after[..at + 1] == before[..at + 1] }
   prove every at in before.size..after.size {
     is_met(after[at], duration(start, after[..at + 1]))
   } by {
-    prove after[..at + 1] == before + run[..at + 1 - before.size]
     after_going_outward(before, run[..at + 1 - before.size], side, 0)
   }
 }
@@ -106,8 +97,4 @@ pub proof fn run_is_on_time(before: [Stop], side: Side, from: Int, to: Int) {
 pub proof fn staying_is_on_time(start: Int, order: [Stop]) {
   require every stop in order { stop.position == start and is_met(stop, 0) }
   claim is_on_time(start, order)
-
-  prove every at in 0..order.size { duration(start, order[..at + 1]) == 0 } by {
-    staying_costs_nothing(start, 0, order[..at + 1])
-  }
 }

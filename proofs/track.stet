@@ -1,32 +1,14 @@
 part of track
 
-proof fn three_way_split(entries: [Entry], start: Int) {
-  claim is_permutation(
-    entries.filter(entry => entry.stop.position == start)
-      + entries.filter(entry => outward(start, :down, entry.stop.position) > 0)
-      + entries.filter(entry => outward(start, :up, entry.stop.position) > 0),
-    entries,
-  )
-}
-
 proof fn numbering_lists_each_once(entries: [Entry], stops: [Stop]) {
   require entries.size == stops.size
   require every at, entry in entries { entry.index == at and entry.stop == stops[at] }
   claim lists_each_once(entries, stops)
-
-  prove stops_in(entries) == stops
-  prove every size in 0..entries.size + 1 {
-    every index in 0..stops.size {
-      entries[..size].count(entry => entry.index == index) == if index < size { 1 } else { 0 }
-    }
-  }
 }
 
 proof fn reordering_lists_each_once(order: [Entry], entries: [Entry], stops: [Stop]) {
   require lists_each_once(entries, stops), is_permutation(order, entries)
   claim lists_each_once(order, stops)
-
-  permutation_map(order, entries, entry => entry.stop)
 }
 
 proof fn visits_serve_each_once(route: Route, order: [Entry], stops: [Stop]) {
@@ -37,14 +19,6 @@ proof fn visits_serve_each_once(route: Route, order: [Entry], stops: [Stop]) {
   }
 
   claim serves_each_once(route, stops)
-
-  prove route.visits.map(visit => visit.index) == order.map(entry => entry.index)
-  prove every size in 0..order.size + 1 {
-    every index in 0..stops.size {
-      route.visits[..size].count(visit => visit.index == index)
-        == order[..size].count(entry => entry.index == index)
-    }
-  }
 }
 
 pub proof fn weight_splits(side: Side, from: Int, to: Int) {
@@ -52,9 +26,6 @@ pub proof fn weight_splits(side: Side, from: Int, to: Int) {
   claim side.weight_beyond(from)
     == side.run(from, to).sum(entry => entry.stop.weight) + side.weight_beyond(to)
   claim side.weight_beyond(from) >= side.weight_beyond(to)
-
-  prove side.entries[side.places[from].served..]
-    == side.run(from, to) + side.entries[side.places[to].served..]
 }
 
 proof fn path_serves_its_stretch(near: Trail, far: Trail, place: Int) {
@@ -68,8 +39,6 @@ proof fn path_serves_its_stretch(near: Trail, far: Trail, place: Int) {
   if place > 0 {
     turn = near.previous[place]
     path_serves_its_stretch(far, near, turn)
-    prove near.side.run(0, place)
-      == near.side.run(0, far.previous[turn]) + near.side.run(far.previous[turn], place)
   }
 }
 
@@ -80,11 +49,6 @@ pub proof fn Track.zigzag_reorders_stops(self, near: Trail, far: Trail) {
 
   end = near.previous.size - 1
   path_serves_its_stretch(near, far, end)
-  prove near.side.run(0, end) == near.side.entries
-  prove far.side.run(0, near.previous[end])
-      + far.side.run(near.previous[end], far.side.places.size - 1)
-    == far.side.entries
-  prove is_permutation(whole_path(near, far), near.side.entries + far.side.entries)
   reordering_lists_each_once(@at_start + whole_path(near, far), @entries(), @stops)
 }
 
@@ -94,7 +58,6 @@ pub proof fn trips_grow(side: Side, from: Int, to: Int) {
 
   run = stops_in(side.run(from, to))
   prove stops_in(side.run(0, to)) == stops_in(side.run(0, from)) + run
-  prove run[run.size - 1] == side.entries[side.places[to].served - 1].stop
   prove gap(side.start, run[run.size - 1].position) == side.places[to].distance
 }
 
@@ -111,9 +74,6 @@ pub proof fn distances_fit(side: Side) {
 pub proof fn Track.trips_fit(self) {
   claim round_trips(@start, stops_in(@down.entries)) + round_trips(@start, stops_in(@up.entries))
     <= Int.max_value()
-
-  prove stops_in(@entries())
-    == stops_in(@at_start) + stops_in(@down.entries) + stops_in(@up.entries)
 
   permutation_sum(stops_in(@entries()), @stops, stop => 2 * gap(@start, stop.position))
 }

@@ -122,9 +122,7 @@ proof fn rest_costs_enough(
   claim added_waiting(start, total, order) >= 2 * least_cost(near, far)
 
   orders.outside_is_waiting(order, done, near.side, place, far.side, turn)
-  prove come_back >= 0 and come_back * outside >= 0
   if done == order.size {
-    prove near.beyond[near.costs.size - 1] == 0 and far.beyond[turn] == 0
     cost_is_at_most(near, near.costs.size - 1, far, turn)
     return
   }
@@ -132,7 +130,6 @@ proof fn rest_costs_enough(
   stop = order[done]
   step = detour(start, position, stop.position)
   paid = added_waiting(start, total, order[..done + 1])
-  prove order[..done + 1][..done] == order[..done]
   prove position_after(start, order[..done + 1]) == stop.position
   prove paid
     == added_waiting(start, total, order[..done]) + step * (total - total_weight(order[..done]))
@@ -140,12 +137,13 @@ proof fn rest_costs_enough(
   prove paid >= 2 * far.costs[turn] + (come_back + step) * outside
   if near.side.out(stop.position) > distance {
     orders.has_a_place(near.side, order, stop)
-    prove paid >= 2 * far.costs[turn]
     rest_costs_enough(order, done + 1, near, place_of(near.side, stop), far, turn)
   } else if far.side.out(stop.position) > far.side.places[turn].distance {
     orders.has_a_place(far.side, order, stop)
     cost_is_at_most(near, place, far, turn)
     prove come_back + step == 2 * distance
+
+    // Crossing to the far side has paid for a whole turn at `place`.
     prove paid >= 2 * near.costs[place]
     rest_costs_enough(order, done + 1, far, place_of(far.side, stop), near, place)
   } else {
@@ -185,7 +183,6 @@ proof fn path_costs_its_turns(first: [Entry], near: Search, far: Search, place: 
     == 2 * near.costs[place]
 
   if place == 0 {
-    prove order == stops_in(first)
     runs.staying_costs_nothing(start, total, order)
     return
   }
@@ -215,14 +212,9 @@ proof fn zigzag_costs_its_last_turn(track: Track, near: Search, far: Search) {
   prove order == before + stops_in(far.side.run(turn, far_end))
   prove near.beyond[end] == 0 and far.beyond[far_end] == 0
   path_costs_its_turns(track.at_start, near, far, end)
-  if turn < far_end {
-    runs.after_run(before, far.side, turn, far_end, total)
-  } else {
-    prove order == before
-  }
+  if turn < far_end { runs.after_run(before, far.side, turn, far_end, total) }
 
   prove total_weight(order) == total and added_waiting(start, total, order) <= 2 * near.costs[end]
   orders.waiting_is_direct_plus_added(start, total, order)
   track.zigzag_reorders_stops(near.trail(), far.trail())
-  prove direct_waiting(start, order) == direct_waiting(start, track.stops)
 }
