@@ -16,7 +16,8 @@ Add it to a Stet program with `stet add PATH_TO_THIS_FOLDER me/linestops`, and t
       ]
 
       plan = linestops.least_waiting(stops, 0)
-      Console.print("{plan.route.order()}, turning at {plan.route.turns}")  // [1, 2, 0, 3], turning at [-2, 3, -20]
+      Console.print("{plan.route.order()}")  // [1, 2, 0, 3]
+      Console.print("turning at {plan.route.turns}")  // turning at [-2, 3, -20]
       Console.print("{plan.route.waiting} against {plan.sweep.waiting}")  // 210 against 550
 
       on_time = linestops.meet_deadlines(stops, 0) catch linestops.Impossible(_) {
@@ -37,7 +38,8 @@ demo/main.stet is a longer example.
 | `meet_deadlines(stops, start)` | A Plan that meets every deadline and finishes soonest. It ignores weights, and fails with `Impossible` if no order meets them. |
 
 - A **Stop** has a `position`, a `weight` (1 unless given, and never negative) and an optional
-  `deadline`. Stops may come in any order, and may share a position.
+  `deadline`. Stops may come in any order, and may share a position. Making a Stop with a negative
+  weight panics, so check one from outside with `linestops.Weight.of(n)`, which is none if it's negative.
 - A **Route** has `visits` (each with the stop's `index` in your list, the `stop` and its `arrival`),
   `turns` (positions), `distance` and `waiting`. `order()` gives just the indexes, and `late()` the
   visits that miss their deadlines.
@@ -51,7 +53,23 @@ Each call fails with `TooLarge` if the weights, or the round trips from the star
 to more than an Int holds (about 9.2 × 10^18). Each takes O(n log n) time and O(n) memory: a million
 stops take about a quarter of a second and 250 MB.
 
-## What's tested
-Both searches are compared with trying every order on small inputs, and with the textbook quadratic
-method on larger ones. Routes are replayed one unit of distance at a time. A script runs a million
-stops.
+## What's proved
+These hold for every input, given that Stet's standard library does what it says and memory doesn't run out.
+- Every route serves each stop exactly once.
+- Each arrival is the one before it plus the distance between the two stops, and `distance` and
+  `waiting` follow exactly from the arrivals.
+- No order of the stops has a lower weighted total than `least_waiting`'s route.
+- `meet_deadlines` serves no stop late, and no order that's on time finishes sooner.
+- It fails with `Impossible` only when no order meets all the deadlines.
+- The three calls always end and never panic. They fail with `TooLarge` exactly as said above.
+
+The claims are in linestops.stet, the terms that they use are in rules.stet, and the reasoning is in proofs/.
+
+## What's only tested
+- `turns` lists just the places where the traveler turns, and no stop is passed without being served.
+  The tests replay routes one unit of distance at a time.
+- A sweep goes the way described, and ties are broken as NOTES.md says.
+- `order()`, `late()`, `is_late()`, `waiting_saved()` and `extra_distance()`.
+
+The tests also compare both searches with trying every order, and with the textbook quadratic method.
+The time and memory above were measured with test/large.stet, which runs a million stops.

@@ -1,4 +1,4 @@
-import linestops { Direction, Stop, sweep }
+import linestops { Direction, Stop, Weight, sweep }
 import ./model { Near, Sample, at, expect_truthful, stops_of }
 
 test "a sweep goes to the nearer end first" {
@@ -42,3 +42,5 @@ test "numbers are accepted right up to what an Int holds" {
   expect sweep(at([Int.min_value()]), most) fails :distances
   expect sweep([Stop { position: 1, weight: most }, Stop { position: 2 }], 0) fails :weights
 }
+
+test "a weight from outside can be checked" { expect Weight.of(0) == 0 and Weight.of(-1) is none }
