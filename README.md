@@ -51,7 +51,7 @@ deadline as the distance that could be traveled by then. Arriving at the deadlin
 
 Each call fails with `TooLarge` if the weights, or the round trips from the start to each stop, add up
 to more than an Int holds (about 9.2 × 10^18). Each takes O(n log n) time and O(n) memory: a million
-stops take about a quarter of a second and 250 MB.
+stops take about a quarter of a second, in a program that peaks near 300 MB.
 
 ## What's proved
 These hold for every input, given that Stet's standard library does what it says and memory doesn't run out.
