@@ -30,10 +30,18 @@ pub data Plan { route: Route, sweep: Route }
 
 // How much less weighted waiting the route has than the sweep. Meeting deadlines can make this
 // negative.
-pub fn Plan.waiting_saved(self) -> i128 { @sweep.waiting - @route.waiting }
+pub fn Plan.waiting_saved(self) -> i128 {
+  claim @route.waiting + result == @sweep.waiting
+
+  @sweep.waiting - @route.waiting
+}
 
 // How much farther the route goes than the sweep.
-pub fn Plan.extra_distance(self) -> Int { @route.distance - @sweep.distance }
+pub fn Plan.extra_distance(self) -> Int {
+  claim @sweep.distance + result == @route.distance
+
+  @route.distance - @sweep.distance
+}
 
 // Goes to one end of the line and then to the other. Unless `first` says which way to set out, it
 // begins with the nearer end.
@@ -63,6 +71,13 @@ pub fn least_waiting(stops: [Stop], start: Int) -> Plan fails TooLarge {
     }
   }
 
+  // The plan can be compared without overflow, and the sweep is only given up for a gain.
+  claim if succeeds {
+    result.waiting_saved() returns _ and result.extra_distance() returns _
+  }
+
+  claim if succeeds { result.waiting_saved() > 0 or result.route == result.sweep }
+
   line = Track.new(stops, start)
   plain = line.sweep(line.nearer_end())
   best = line.follow(least_waiting_order(line))
@@ -82,6 +97,13 @@ pub fn meet_deadlines(stops: [Stop], start: Int) -> Plan fails TooLarge | Imposs
   // Nobody on the route is served late.
   claim if succeeds {
     every visit in result.route.visits { is_met(visit.stop, visit.arrival) }
+  }
+
+  claim if succeeds { result.route.late().is_empty() }
+
+  // The plan can be compared without overflow.
+  claim if succeeds {
+    result.waiting_saved() returns _ and result.extra_distance() returns _
   }
 
   // If any order is on time, the deadlines aren't declared impossible, and the route is no longer.

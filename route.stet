@@ -1,7 +1,7 @@
 // Works out what happens when stops are served in a given order.
 import ./rules {
-  duration, has_exact_times, gap, numbers_fit, position_after, round_trips, stops_in, total_waiting,
-  total_weight,
+  duration, has_exact_times, gap, is_met, numbers_fit, position_after, round_trips, stops_in,
+  total_waiting, total_weight,
 }
 import ./stop { Direction, Entry, Stop, direction_between, distance_between }
 
@@ -12,7 +12,12 @@ pub data Visit {
   arrival: Int,
 }
 
-pub fn Visit.is_late(self) -> Bool { @stop.deadline is some(deadline) and @arrival > deadline }
+pub fn Visit.is_late(self) -> Bool {
+  claim never panics
+  claim result == not is_met(@stop, @arrival)
+
+  @stop.deadline is some(deadline) and @arrival > deadline
+}
 
 pub data Route {
   // The stops in the order that they're served.
@@ -26,10 +31,20 @@ pub data Route {
 }
 
 // Returns the stops' indexes in the order that they're served.
-pub fn Route.order(self) -> List<Size> { @visits.map(visit => visit.index) }
+pub fn Route.order(self) -> List<Size> {
+  claim never panics
+  claim result.size == @visits.size and every at, visit in @visits { result[at] == visit.index }
+
+  @visits.map(visit => visit.index)
+}
 
 // Returns the visits that miss their deadlines.
-pub fn Route.late(self) -> List<Visit> { @visits.filter(visit => visit.is_late()) }
+pub fn Route.late(self) -> List<Visit> {
+  claim never panics
+  claim result == @visits.filter(visit => not is_met(visit.stop, visit.arrival))
+
+  @visits.filter(visit => visit.is_late())
+}
 
 // Goes straight from each stop to the next.
 pub fn travel(start: Int, order: [Entry]) -> Route {
@@ -40,6 +55,7 @@ pub fn travel(start: Int, order: [Entry]) -> Route {
   }
 
   claim has_exact_times(result, start)
+  claim result.waiting >= 0 and result.distance >= 0
   claim result.waiting == total_waiting(start, stops_in(order))
   claim result.distance == duration(start, stops_in(order))
   claim every at, visit in result.visits {

@@ -165,6 +165,7 @@ pub fn Track.nearer_end(self) -> Direction {
 
 pub fn Track.sweep(self, first: Direction) -> Route {
   claim serves_each_once(result, @stops) and has_exact_times(result, @start)
+  claim result.waiting >= 0 and result.distance >= 0
 
   @follow(@at_start + @side(first).entries + @side(first.opposite).entries)
 }
@@ -172,6 +173,7 @@ pub fn Track.sweep(self, first: Direction) -> Route {
 pub fn Track.follow(self, order: [Entry]) -> Route {
   proved require is_permutation(order, @entries())
   claim serves_each_once(result, @stops) and has_exact_times(result, @start)
+  claim result.waiting >= 0 and result.distance >= 0
   claim result.waiting == total_waiting(@start, stops_in(order))
   claim result.distance == duration(@start, stops_in(order))
   claim if is_on_time(@start, stops_in(order)) {

@@ -27,6 +27,12 @@ test "it turns as often as the deadlines force it to" {
   expect plan.extra_distance() == 6
 }
 
+test "meeting deadlines can add to the waiting" {
+  plan = meet_deadlines([due(-1, 30), due(10, 10)], 0)
+  expect plan.route.waiting == 31 and plan.sweep.waiting == 13
+  expect plan.waiting_saved() == -18 and plan.extra_distance() == 9
+}
+
 test "one unit less makes that impossible" {
   var stops: List<Stop> = [due(-1, 1), due(2, 4), due(-3, 9), due(4, 16)]
   tightened = each(0..4)
