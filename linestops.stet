@@ -5,7 +5,8 @@ pub module
 import ./deadlines { on_time_order }
 import ./route
 import ./rules {
-  duration, has_exact_times, is_met, is_on_time, numbers_fit, serves_each_once, total_waiting,
+  duration, has_exact_times, has_exact_turns, is_met, is_on_time, numbers_fit, serves_each_once,
+  total_waiting,
 }
 import ./stop
 import ./track { Track }
@@ -49,9 +50,7 @@ pub fn sweep(stops: [Stop], start: Int, first: Direction? = none) -> Route fails
   claim terminates
   claim never panics
   claim succeeds == numbers_fit(stops, start)
-  claim if succeeds {
-    serves_each_once(result, stops) and has_exact_times(result, start)
-  }
+  claim if succeeds { is_exact(result, stops, start) }
 
   line = Track.new(stops, start)
   line.sweep(first else line.nearer_end())
@@ -62,7 +61,9 @@ pub fn least_waiting(stops: [Stop], start: Int) -> Plan fails TooLarge {
   claim terminates
   claim never panics
   claim succeeds == numbers_fit(stops, start)
-  claim if succeeds { is_exact(result, stops, start) }
+  claim if succeeds {
+    is_exact(result.route, stops, start) and is_exact(result.sweep, stops, start)
+  }
 
   // No order of the stops has a lower weighted total.
   claim every order: List<Stop> {
@@ -92,7 +93,9 @@ pub fn meet_deadlines(stops: [Stop], start: Int) -> Plan fails TooLarge | Imposs
   claim terminates
   claim never panics
   claim (fails TooLarge) == not numbers_fit(stops, start)
-  claim if succeeds { is_exact(result, stops, start) }
+  claim if succeeds {
+    is_exact(result.route, stops, start) and is_exact(result.sweep, stops, start)
+  }
 
   // Nobody on the route is served late.
   claim if succeeds {
@@ -118,10 +121,7 @@ pub fn meet_deadlines(stops: [Stop], start: Int) -> Plan fails TooLarge | Imposs
   Plan { route: line.follow(order), sweep: line.sweep(line.nearer_end()) }
 }
 
-// Both routes serve each stop exactly once, and their times follow from the distances.
-spec fn is_exact(plan: Plan, stops: [Stop], start: Int) -> Bool {
-  serves_each_once(plan.route, stops)
-    and has_exact_times(plan.route, start)
-    and serves_each_once(plan.sweep, stops)
-    and has_exact_times(plan.sweep, start)
+// The route serves each stop exactly once, and its times and turns follow from the distances.
+spec fn is_exact(route: Route, stops: [Stop], start: Int) -> Bool {
+  serves_each_once(route, stops) and has_exact_times(route, start) and has_exact_turns(route, start)
 }

@@ -1,7 +1,8 @@
 // Works out what happens when stops are served in a given order.
+import ./proofs/turns { corners_are_exact, corners_of }
 import ./rules {
-  duration, has_exact_times, gap, is_met, numbers_fit, position_after, round_trips, stops_in,
-  total_waiting, total_weight,
+  corners, duration, has_exact_times, has_exact_turns, gap, is_met, numbers_fit, position_after,
+  round_trips, stops_in, total_waiting, total_weight,
 }
 import ./stop { Direction, Entry, Stop, direction_between, distance_between }
 
@@ -54,7 +55,7 @@ pub fn travel(start: Int, order: [Entry]) -> Route {
     visit.index == order[at].index and visit.stop == order[at].stop
   }
 
-  claim has_exact_times(result, start)
+  claim has_exact_times(result, start) and has_exact_turns(result, start)
   claim result.waiting >= 0 and result.distance >= 0
   claim result.waiting == total_waiting(start, stops_in(order))
   claim result.distance == duration(start, stops_in(order))
@@ -86,12 +87,21 @@ pub fn travel(start: Int, order: [Entry]) -> Route {
     visits.push(Visit { index: entry.index, stop: entry.stop, arrival: time })
   }
 
-  Route { visits, turns: turning_points(start, order), distance: time, waiting }
+  route = Route { visits, turns: turning_points(start, order), distance: time, waiting }
+  prove corners(route, start) == corners_of(start, stops_in(order))
+  proof corners_are_exact(start, stops_in(order))
+  route
 }
 
 fn turning_points(start: Int, order: [Entry]) -> List<Int> {
+  claim [start] + result + [position_after(start, stops_in(order))]
+    == corners_of(start, stops_in(order))
+
   var turns = List<Int>(), position = start, heading: Direction? = none
-  for entry in order {
+  for done, entry in order {
+    invariant [start] + turns + [position] == corners_of(start, stops_in(order)[..done])
+    invariant heading == direction_between(turns.last() else start, position)
+
     direction = direction_between(position, entry.stop.position) else continue
     if heading == direction.opposite { turns.push(position) }
     heading = direction

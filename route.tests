@@ -25,6 +25,12 @@ test "only a change of direction is a turn" {
   expect turns_through(0, [2, 2, 3, 3, -1, -1]) == [3]
 }
 
+test "a turn is found at either end of the Ints" {
+  (least, most) = (Int.min_value(), Int.max_value())
+  expect turns_through(most - 1, [most, most - 2]) == [most]
+  expect turns_through(least + 1, [least, least + 2]) == [least]
+}
+
 test "arriving at the deadline is on time, and one unit later isn't" {
   route = through(0, [Stop { position: 3, deadline: 3 }, Stop { position: 5, deadline: 4 }])
   expect route.late().map(visit => visit.index) == [1]

@@ -64,3 +64,31 @@ pub spec fn has_exact_times(route: Route, start: Int) -> Bool {
     and route.distance == (visits.last()?.arrival else 0)
     and route.waiting == visits.sum(visit => visit.stop.weight * visit.arrival)
 }
+
+// Where a crane is sent if it's driven by the turns: from the start to each of them, and then to
+// the last stop.
+pub spec fn corners(route: Route, start: Int) -> [Int] {
+  [start] + route.turns + [route.visits.last()?.stop.position else start]
+}
+
+// How far it is to go straight from each point to the next.
+pub spec fn length_through(points: [Int]) -> Int {
+  if points.size < 2 { return 0 }
+  length_through(points[..points.size - 1]) + gap(points[points.size - 2], points[points.size - 1])
+}
+
+pub spec fn is_reversal(from: Int, at: Int, to: Int) -> Bool {
+  (from < at and to < at) or (from > at and to > at)
+}
+
+// The direction changes at every point but the first and the last.
+pub spec fn reverses_at_each(points: [Int]) -> Bool {
+  every at in 1..points.size - 1 { is_reversal(points[at - 1], points[at], points[at + 1]) }
+}
+
+// A crane that's driven by the turns does turn around at each, and covers just the route's
+// distance.
+pub spec fn has_exact_turns(route: Route, start: Int) -> Bool {
+  reverses_at_each(corners(route, start))
+    and length_through(corners(route, start)) == route.distance
+}

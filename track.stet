@@ -6,8 +6,8 @@ part proofs/track
 
 import ./route { Route, travel }
 import ./rules {
-  duration, gap, has_exact_times, is_met, is_on_time, numbers_fit, round_trips, serves_each_once,
-  stops_in, total_waiting,
+  duration, gap, has_exact_times, has_exact_turns, is_met, is_on_time, numbers_fit, round_trips,
+  serves_each_once, stops_in, total_waiting,
 }
 import ./stop { Direction, Entry, Stop, direction_between, distance_between }
 
@@ -165,6 +165,7 @@ pub fn Track.nearer_end(self) -> Direction {
 
 pub fn Track.sweep(self, first: Direction) -> Route {
   claim serves_each_once(result, @stops) and has_exact_times(result, @start)
+  claim has_exact_turns(result, @start)
   claim result.waiting >= 0 and result.distance >= 0
 
   @follow(@at_start + @side(first).entries + @side(first.opposite).entries)
@@ -173,6 +174,7 @@ pub fn Track.sweep(self, first: Direction) -> Route {
 pub fn Track.follow(self, order: [Entry]) -> Route {
   proved require is_permutation(order, @entries())
   claim serves_each_once(result, @stops) and has_exact_times(result, @start)
+  claim has_exact_turns(result, @start)
   claim result.waiting >= 0 and result.distance >= 0
   claim result.waiting == total_waiting(@start, stops_in(order))
   claim result.distance == duration(@start, stops_in(order))
