@@ -5,8 +5,8 @@ pub module
 import ./deadlines { on_time_order }
 import ./route
 import ./rules {
-  duration, has_exact_times, has_exact_turns, is_met, is_on_time, numbers_fit, serves_each_once,
-  total_waiting,
+  duration, serves_in_passing, has_exact_times, has_exact_turns, is_met, is_on_time, numbers_fit,
+  serves_each_once, total_waiting,
 }
 import ./stop
 import ./track { Track }
@@ -121,7 +121,11 @@ pub fn meet_deadlines(stops: [Stop], start: Int) -> Plan fails TooLarge | Imposs
   Plan { route: line.follow(order), sweep: line.sweep(line.nearer_end()) }
 }
 
-// The route serves each stop exactly once, and its times and turns follow from the distances.
+// The route serves each stop exactly once, on first getting there, and its times and turns follow
+// from the distances.
 spec fn is_exact(route: Route, stops: [Stop], start: Int) -> Bool {
-  serves_each_once(route, stops) and has_exact_times(route, start) and has_exact_turns(route, start)
+  serves_each_once(route, stops)
+    and has_exact_times(route, start)
+    and has_exact_turns(route, start)
+    and serves_in_passing(route, start)
 }

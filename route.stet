@@ -1,8 +1,8 @@
 // Works out what happens when stops are served in a given order.
-import ./proofs/turns { corners_are_exact, corners_of }
+import ./proofs/turns { corners_are_exact, corners_of, grows_outward, is_first_reached_when_served }
 import ./rules {
-  corners, duration, has_exact_times, has_exact_turns, gap, is_met, numbers_fit, position_after,
-  round_trips, stops_in, total_waiting, total_weight,
+  corners, first_time_at, serves_in_passing, duration, has_exact_times, has_exact_turns, gap,
+  is_met, numbers_fit, position_after, round_trips, stops_in, total_waiting, total_weight,
 }
 import ./stop { Direction, Entry, Stop, direction_between, distance_between }
 
@@ -56,6 +56,7 @@ pub fn travel(start: Int, order: [Entry]) -> Route {
   }
 
   claim has_exact_times(result, start) and has_exact_turns(result, start)
+  claim if grows_outward(start, stops_in(order)) { serves_in_passing(result, start) }
   claim result.waiting >= 0 and result.distance >= 0
   claim result.waiting == total_waiting(start, stops_in(order))
   claim result.distance == duration(start, stops_in(order))
@@ -90,6 +91,14 @@ pub fn travel(start: Int, order: [Entry]) -> Route {
   route = Route { visits, turns: turning_points(start, order), distance: time, waiting }
   prove corners(route, start) == corners_of(start, stops_in(order))
   proof corners_are_exact(start, stops_in(order))
+  prove every at, visit in route.visits {
+    if grows_outward(start, stops_in(order)) {
+      first_time_at(corners(route, start), visit.stop.position) == visit.arrival
+    }
+  } by {
+    is_first_reached_when_served(start, stops_in(order), at + 1)
+  }
+
   route
 }
 

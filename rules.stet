@@ -92,3 +92,21 @@ pub spec fn has_exact_turns(route: Route, start: Int) -> Bool {
   reverses_at_each(corners(route, start))
     and length_through(corners(route, start)) == route.distance
 }
+
+// When a crane that's sent through these points first gets to a position, if it ever does.
+pub spec fn first_time_at(points: [Int], position: Int) -> Int? {
+  to = try points.last()
+  earlier = points[..points.size - 1]
+  from = earlier.last() else to
+  if first_time_at(earlier, position) is some(time) { return time }
+  if position < min(from, to) or position > max(from, to) { return none }
+  length_through(earlier) + gap(from, position)
+}
+
+// A crane that's driven by the turns is at each stop at its arrival time, and hasn't been there
+// before. So it misses no stop, and passes none without serving it.
+pub spec fn serves_in_passing(route: Route, start: Int) -> Bool {
+  every visit in route.visits {
+    first_time_at(corners(route, start), visit.stop.position) == visit.arrival
+  }
+}

@@ -4,10 +4,13 @@
 // route is then just a series of turns, on one side and the other.
 part proofs/track
 
+import ./proofs/orders { stays_within }
+import ./proofs/runs
+import ./proofs/turns { grows_outward }
 import ./route { Route, travel }
 import ./rules {
-  duration, gap, has_exact_times, has_exact_turns, is_met, is_on_time, numbers_fit, round_trips,
-  serves_each_once, stops_in, total_waiting,
+  duration, gap, serves_in_passing, has_exact_times, has_exact_turns, is_met, is_on_time,
+  numbers_fit, round_trips, serves_each_once, stops_in, total_waiting,
 }
 import ./stop { Direction, Entry, Stop, direction_between, distance_between }
 
@@ -165,16 +168,17 @@ pub fn Track.nearer_end(self) -> Direction {
 
 pub fn Track.sweep(self, first: Direction) -> Route {
   claim serves_each_once(result, @stops) and has_exact_times(result, @start)
-  claim has_exact_turns(result, @start)
+  claim has_exact_turns(result, @start) and serves_in_passing(result, @start)
   claim result.waiting >= 0 and result.distance >= 0
 
+  proof @sweep_grows_outward(first)
   @follow(@at_start + @side(first).entries + @side(first.opposite).entries)
 }
 
 pub fn Track.follow(self, order: [Entry]) -> Route {
-  proved require is_permutation(order, @entries())
+  proved require is_permutation(order, @entries()) and grows_outward(@start, stops_in(order))
   claim serves_each_once(result, @stops) and has_exact_times(result, @start)
-  claim has_exact_turns(result, @start)
+  claim has_exact_turns(result, @start) and serves_in_passing(result, @start)
   claim result.waiting >= 0 and result.distance >= 0
   claim result.waiting == total_waiting(@start, stops_in(order))
   claim result.distance == duration(@start, stops_in(order))
@@ -193,7 +197,9 @@ pub fn Track.follow(self, order: [Entry]) -> Route {
 pub fn Track.zigzag(self, last_turn: Trail, finish: Trail) -> List<Entry> {
   proved require go_together(last_turn, finish)
     and last_turn.previous.size == last_turn.side.places.size
+  proved require @has_sides(last_turn.side, finish.side)
   claim result == @at_start + whole_path(last_turn, finish)
+  claim grows_outward(@start, stops_in(result))
   claim is_permutation(result, @at_start + last_turn.side.entries + finish.side.entries)
 
   var near = last_turn, far = finish, place = near.side.end()
@@ -209,6 +215,7 @@ pub fn Track.zigzag(self, last_turn: Trail, finish: Trail) -> List<Entry> {
   }
 
   proof path_serves_its_stretch(last_turn, finish, last_turn.side.end())
+  proof @zigzag_grows_outward(last_turn, finish)
   @at_start + backward.reversed()
 }
 
@@ -239,6 +246,10 @@ pub spec fn are_places_of(places: [Place], entries: [Entry], start: Int) -> Bool
 }
 
 pub spec fn Track.entries(self) -> [Entry] { @at_start + @down.entries + @up.entries }
+
+pub spec fn Track.has_sides(self, near: Side, far: Side) -> Bool {
+  (near == @down and far == @up) or (near == @up and far == @down)
+}
 
 pub spec fn lists_each_once(entries: [Entry], stops: [Stop]) -> Bool {
   is_permutation(stops_in(entries), stops)

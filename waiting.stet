@@ -14,6 +14,7 @@ import ./proofs/orders {
   added_waiting, are_sides_of, detour, direct_waiting, place_of, stays_within,
 }
 import ./proofs/runs
+import ./proofs/turns { grows_outward }
 import ./rules { gap, position_after, stops_in, total_waiting, total_weight }
 import ./stop { Entry, Stop }
 import ./track { Side, Track, Trail, are_linked, path, whole_path }
@@ -43,7 +44,7 @@ type Search {
 data Offer { previous: Size, cost: i128 }
 
 pub fn least_waiting_order(track: Track) -> List<Entry> {
-  claim is_permutation(result, track.entries())
+  claim is_permutation(result, track.entries()) and grows_outward(track.start, stops_in(result))
   claim every order: List<Stop> {
     if is_permutation(order, track.stops) {
       total_waiting(track.start, stops_in(result)) <= total_waiting(track.start, order)

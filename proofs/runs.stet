@@ -2,7 +2,8 @@
 import ../rules { duration, gap, is_met, is_on_time, position_after, stops_in, total_weight }
 import ../stop { Stop }
 import ../track { Side }
-import ./orders { added_waiting }
+import ./orders { added_waiting, stays_within }
+import ./turns { grows_outward }
 
 pub proof fn staying_costs_nothing(start: Int, total: Int, order: [Stop]) {
   require every stop in order { stop.position == start }
@@ -97,4 +98,39 @@ pub proof fn run_is_on_time(before: [Stop], side: Side, from: Int, to: Int) {
 pub proof fn staying_is_on_time(start: Int, order: [Stop]) {
   require every stop in order { stop.position == start and is_met(stop, 0) }
   claim is_on_time(start, order)
+}
+
+pub proof fn staying_grows_outward(start: Int, order: [Stop]) {
+  require every stop in order { stop.position == start }
+  claim grows_outward(start, order)
+
+  if order.size > 0 { staying_grows_outward(start, order[..order.size - 1]) }
+}
+
+proof fn going_beyond_grows_outward(before: [Stop], run: [Stop], side: Side, reached: Int) {
+  require grows_outward(side.start, before), goes_outward(run, side)
+  require every stop in before { side.out(stop.position) <= reached }
+  require every stop in run { side.out(stop.position) > reached }
+  claim grows_outward(side.start, before + run)
+  claim every stop in run {
+    side.out(stop.position) <= side.out(run[run.size - 1].position)
+  }
+
+  if run.size > 0 {
+    going_beyond_grows_outward(before, run[..run.size - 1], side, reached)
+  }
+}
+
+// A run that takes up where its side left off only visits new places.
+pub proof fn run_grows_outward(before: [Stop], side: Side, from: Int, to: Int) {
+  require 0 <= from <= to < side.places.size
+  require grows_outward(side.start, before), stays_within(before, side, from)
+
+  spec after = before + stops_in(side.run(from, to))
+  claim grows_outward(side.start, after) and stays_within(after, side, to)
+
+  run_goes_outward(side, from, to)
+  orders.served_means_within(side, from)
+  orders.served_means_within(side, to)
+  going_beyond_grows_outward(before, stops_in(side.run(from, to)), side, side.places[from].distance)
 }

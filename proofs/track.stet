@@ -44,12 +44,56 @@ proof fn path_serves_its_stretch(near: Trail, far: Trail, place: Int) {
 
 pub proof fn Track.zigzag_reorders_stops(self, near: Trail, far: Trail) {
   require go_together(near, far) and near.previous.size == near.side.places.size
-  require (near.side == @down and far.side == @up) or (near.side == @up and far.side == @down)
+  require @has_sides(near.side, far.side)
   claim is_permutation(stops_in(@at_start + whole_path(near, far)), @stops)
 
   end = near.previous.size - 1
   path_serves_its_stretch(near, far, end)
   reordering_lists_each_once(@at_start + whole_path(near, far), @entries(), @stops)
+}
+
+proof fn Track.sweep_grows_outward(self, first: Direction) {
+  spec near = @side(first)
+  spec far = @side(first.opposite)
+  claim grows_outward(@start, stops_in(@at_start + near.entries + far.entries))
+
+  runs.staying_grows_outward(@start, stops_in(@at_start))
+  runs.run_grows_outward(stops_in(@at_start), near, 0, near.places.size - 1)
+  runs.run_grows_outward(stops_in(@at_start + near.entries), far, 0, far.places.size - 1)
+}
+
+proof fn Track.path_grows_outward(self, near: Trail, far: Trail, place: Int) {
+  require go_together(near, far) and 0 <= place < near.previous.size
+  require @has_sides(near.side, far.side)
+
+  spec order = stops_in(@at_start + path(near, far, place))
+  spec turn = near.previous[place]
+
+  decreases place + turn
+
+  claim grows_outward(@start, order)
+  claim stays_within(order, near.side, place) and stays_within(order, far.side, turn)
+
+  if place == 0 {
+    runs.staying_grows_outward(@start, order)
+    return
+  }
+
+  before = stops_in(@at_start + path(far, near, turn))
+  prove order == before + stops_in(near.side.run(far.previous[turn], place))
+  @path_grows_outward(far, near, turn)
+  runs.run_grows_outward(before, near.side, far.previous[turn], place)
+}
+
+proof fn Track.zigzag_grows_outward(self, near: Trail, far: Trail) {
+  require go_together(near, far) and near.previous.size == near.side.places.size
+  require @has_sides(near.side, far.side)
+  claim grows_outward(@start, stops_in(@at_start + whole_path(near, far)))
+
+  end = near.previous.size - 1
+  before = stops_in(@at_start + path(near, far, end))
+  @path_grows_outward(near, far, end)
+  runs.run_grows_outward(before, far.side, near.previous[end], far.side.places.size - 1)
 }
 
 pub proof fn trips_grow(side: Side, from: Int, to: Int) {

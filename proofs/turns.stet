@@ -1,5 +1,7 @@
 // Driving from turn to turn is the same journey as driving from stop to stop.
-import ../rules { duration, is_reversal, length_through, position_after, reverses_at_each }
+import ../rules {
+  duration, first_time_at, gap, is_reversal, length_through, position_after, reverses_at_each,
+}
 import ../stop { Stop }
 
 // The start, the turns and the end of an order. Each stop either makes the last leg longer, or
@@ -22,4 +24,62 @@ pub proof fn corners_are_exact(start: Int, order: [Stop]) {
   claim length_through(corners_of(start, order)) == duration(start, order)
 
   if order.size > 0 { corners_are_exact(start, order[..order.size - 1]) }
+}
+
+// The position is outside the stretch that's visited by serving these stops.
+pub spec fn is_new(start: Int, order: [Stop], position: Int) -> Bool {
+  (position > start and every stop in order { position > stop.position })
+    or (position < start and every stop in order { position < stop.position })
+}
+
+// Each stop is where the traveler already is, or else makes the visited stretch longer.
+pub spec fn grows_outward(start: Int, order: [Stop]) -> Bool {
+  last = order.last() else return true
+  earlier = order[..order.size - 1]
+  grows_outward(start, earlier)
+    and (last.position == position_after(start, earlier) or is_new(start, earlier, last.position))
+}
+
+// What one more stop does to the time at which a position is first reached.
+proof fn after_one_more(start: Int, order: [Stop], position: Int) {
+  require order.size > 0
+
+  spec earlier = order[..order.size - 1]
+  spec from = position_after(start, earlier)
+  spec to = order[order.size - 1].position
+  spec was = first_time_at(corners_of(start, earlier), position)
+  spec now = first_time_at(corners_of(start, order), position)
+  claim if was is not none {
+    now == was
+  } else if min(from, to) <= position <= max(from, to) {
+    now == duration(start, earlier) + gap(from, position)
+  } else {
+    now is none
+  }
+
+  corners_are_exact(start, earlier)
+}
+
+proof fn new_is_unreached(start: Int, order: [Stop], position: Int) {
+  require is_new(start, order, position)
+  claim first_time_at(corners_of(start, order), position) is none
+
+  if order.size > 0 {
+    new_is_unreached(start, order[..order.size - 1], position)
+    after_one_more(start, order, position)
+  }
+}
+
+// That goes for the start too, which is where the traveler is after no stops.
+pub proof fn is_first_reached_when_served(start: Int, order: [Stop], done: Int) {
+  require grows_outward(start, order), 0 <= done <= order.size
+
+  spec position = position_after(start, order[..done])
+  claim first_time_at(corners_of(start, order), position) == duration(start, order[..done])
+
+  if order.size == 0 { return }
+  earlier = order[..order.size - 1]
+  after_one_more(start, order, position)
+  is_first_reached_when_served(start, earlier, min(done, earlier.size))
+  if is_new(start, earlier, position) { new_is_unreached(start, earlier, position) }
 }

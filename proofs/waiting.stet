@@ -197,8 +197,7 @@ proof fn path_costs_its_turns(first: [Entry], near: Search, far: Search, place: 
 
 proof fn zigzag_costs_its_last_turn(track: Track, near: Search, far: Search) {
   require are_finished(near, far)
-  require (near.side == track.down and far.side == track.up)
-    or (near.side == track.up and far.side == track.down)
+  require track.has_sides(near.side, far.side)
 
   spec order = stops_in(track.at_start + whole_path(near.trail(), far.trail()))
   spec end = near.costs.size - 1

@@ -56,7 +56,7 @@ test "it agrees with the textbook method on routes with many turns" {
 
     route = least_waiting(stops, 0).route
     expect route.waiting == model.least_waiting_by_stretches(stops, 0)
-    expect route.waiting == route.visits.sum(visit => visit.stop.weight * visit.arrival)
+    expect_truthful(route, stops, 0)
     most_turns = max(most_turns, route.turns.size)
   }
 
