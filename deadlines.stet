@@ -14,7 +14,7 @@ import ./proofs/runs
 import ./proofs/turns { grows_outward }
 import ./rules { duration, gap, is_met, is_on_time, position_after, round_trips, stops_in }
 import ./stop { Entry, Stop }
-import ./track { Side, Track, Trail, are_linked, path, whole_path }
+import ./track { Side, Track, Trail, are_linked, has_ties_in_order, path, whole_path }
 
 // The search on one side. It reaches the places in order, going outward.
 type Search {
@@ -41,7 +41,10 @@ type Search {
 // Returns none if no order meets the deadlines.
 pub fn on_time_order(track: Track) -> List<Entry>? {
   claim if result is some(order) { is_permutation(order, track.entries()) }
-  claim if result is some(order) { grows_outward(track.start, stops_in(order)) }
+  claim if result is some(order) {
+    grows_outward(track.start, stops_in(order)) and has_ties_in_order(order)
+  }
+
   claim if result is some(order) { is_on_time(track.start, stops_in(order)) }
   claim every other: List<Stop> {
     if is_permutation(other, track.stops) and is_on_time(track.start, other) {

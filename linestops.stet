@@ -5,8 +5,8 @@ pub module
 import ./deadlines { on_time_order }
 import ./route
 import ./rules {
-  duration, serves_in_passing, has_exact_times, has_exact_turns, is_met, is_on_time, numbers_fit,
-  serves_each_once, total_waiting,
+  duration, serves_ties_in_order, serves_in_passing, has_exact_times, has_exact_turns, is_met,
+  is_on_time, numbers_fit, serves_each_once, total_waiting,
 }
 import ./stop
 import ./track { Track }
@@ -125,6 +125,7 @@ pub fn meet_deadlines(stops: [Stop], start: Int) -> Plan fails TooLarge | Imposs
 // from the distances.
 spec fn is_exact(route: Route, stops: [Stop], start: Int) -> Bool {
   serves_each_once(route, stops)
+    and serves_ties_in_order(route)
     and has_exact_times(route, start)
     and has_exact_turns(route, start)
     and serves_in_passing(route, start)

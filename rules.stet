@@ -50,6 +50,15 @@ pub spec fn serves_each_once(route: Route, stops: [Stop]) -> Bool {
     and every visit in route.visits { stops.get(visit.index) == visit.stop }
 }
 
+// Stops that share a position are served in the caller's order.
+pub spec fn serves_ties_in_order(route: Route) -> Bool {
+  every at, later in route.visits {
+    every earlier in route.visits[..at] {
+      if earlier.stop.position == later.stop.position { earlier.index < later.index }
+    }
+  }
+}
+
 // Each arrival is the one before it plus the distance between them, and the totals add up.
 pub spec fn has_exact_times(route: Route, start: Int) -> Bool {
   visits = route.visits

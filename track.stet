@@ -9,8 +9,8 @@ import ./proofs/runs
 import ./proofs/turns { grows_outward }
 import ./route { Route, travel }
 import ./rules {
-  duration, gap, serves_in_passing, has_exact_times, has_exact_turns, is_met, is_on_time,
-  numbers_fit, round_trips, serves_each_once, stops_in, total_waiting,
+  duration, gap, serves_ties_in_order, serves_in_passing, has_exact_times, has_exact_turns, is_met,
+  is_on_time, numbers_fit, round_trips, serves_each_once, stops_in, total_waiting,
 }
 import ./stop { Direction, Entry, Stop, direction_between, distance_between }
 
@@ -43,7 +43,7 @@ pub type Side {
   pub readonly places: List<Place>,
 }
   claim every entry in @entries { @out(entry.stop.position) > 0 }
-  claim numbers_fit(stops_in(@entries), @start)
+  claim numbers_fit(stops_in(@entries), @start) and has_ties_in_order(@entries)
   claim are_places_of(@places, @entries, @start)
   claim @places[@places.size - 1].served == @entries.size
 
@@ -55,6 +55,7 @@ pub type Track {
   pub readonly up: Side,
 }
   claim every entry in @at_start { entry.stop.position == @start }
+  claim has_ties_in_order(@at_start)
   claim @down.start == @start and @down.direction == :down
   claim @up.start == @start and @up.direction == :up
   claim lists_each_once(@entries(), @stops) and numbers_fit(@stops, @start)
@@ -95,7 +96,7 @@ fn check_numbers(stops: [Stop], start: Int) fails TooLarge {
 }
 
 fn Side.new(all: [Entry], start: Int, direction: Direction) -> Side {
-  proved require numbers_fit(stops_in(all), start)
+  proved require numbers_fit(stops_in(all), start) and has_ties_in_order(all)
   claim result.start == start and result.direction == direction
   claim is_permutation(
     result.entries,
@@ -109,7 +110,10 @@ fn Side.new(all: [Entry], start: Int, direction: Direction) -> Side {
 
   var entries = all.filter(entry => direction_between(start, entry.stop.position) == direction)
   prove numbers_fit(stops_in(entries), start)
+  spec unsorted = entries
+  prove has_ties_in_order(unsorted)
   entries.sort_by_int(entry => distance_between(start, entry.stop.position))
+  proof sorting_keeps_ties_in_order(entries, unsorted, start)
   places = places_of(entries, start)
   Side { start, direction, entries, places }
 }
@@ -169,16 +173,20 @@ pub fn Track.nearer_end(self) -> Direction {
 pub fn Track.sweep(self, first: Direction) -> Route {
   claim serves_each_once(result, @stops) and has_exact_times(result, @start)
   claim has_exact_turns(result, @start) and serves_in_passing(result, @start)
+  claim serves_ties_in_order(result)
   claim result.waiting >= 0 and result.distance >= 0
 
   proof @sweep_grows_outward(first)
+  proof @sweep_has_ties_in_order(first)
   @follow(@at_start + @side(first).entries + @side(first.opposite).entries)
 }
 
 pub fn Track.follow(self, order: [Entry]) -> Route {
   proved require is_permutation(order, @entries()) and grows_outward(@start, stops_in(order))
+  proved require has_ties_in_order(order)
   claim serves_each_once(result, @stops) and has_exact_times(result, @start)
   claim has_exact_turns(result, @start) and serves_in_passing(result, @start)
+  claim serves_ties_in_order(result)
   claim result.waiting >= 0 and result.distance >= 0
   claim result.waiting == total_waiting(@start, stops_in(order))
   claim result.distance == duration(@start, stops_in(order))
@@ -199,7 +207,7 @@ pub fn Track.zigzag(self, last_turn: Trail, finish: Trail) -> List<Entry> {
     and last_turn.previous.size == last_turn.side.places.size
   proved require @has_sides(last_turn.side, finish.side)
   claim result == @at_start + whole_path(last_turn, finish)
-  claim grows_outward(@start, stops_in(result))
+  claim grows_outward(@start, stops_in(result)) and has_ties_in_order(result)
   claim is_permutation(result, @at_start + last_turn.side.entries + finish.side.entries)
 
   var near = last_turn, far = finish, place = near.side.end()
@@ -216,6 +224,7 @@ pub fn Track.zigzag(self, last_turn: Trail, finish: Trail) -> List<Entry> {
 
   proof path_serves_its_stretch(last_turn, finish, last_turn.side.end())
   proof @zigzag_grows_outward(last_turn, finish)
+  proof @zigzag_has_ties_in_order(last_turn, finish)
   @at_start + backward.reversed()
 }
 
@@ -249,6 +258,18 @@ pub spec fn Track.entries(self) -> [Entry] { @at_start + @down.entries + @up.ent
 
 pub spec fn Track.has_sides(self, near: Side, far: Side) -> Bool {
   (near == @down and far == @up) or (near == @up and far == @down)
+}
+
+pub spec fn has_ties_in_order(entries: [Entry]) -> Bool {
+  opaque
+
+  every later in 0..entries.size {
+    every earlier in 0..later {
+      if entries[earlier].stop.position == entries[later].stop.position {
+        entries[earlier].index < entries[later].index
+      }
+    }
+  }
 }
 
 pub spec fn lists_each_once(entries: [Entry], stops: [Stop]) -> Bool {

@@ -17,7 +17,7 @@ import ./proofs/runs
 import ./proofs/turns { grows_outward }
 import ./rules { gap, position_after, stops_in, total_waiting, total_weight }
 import ./stop { Entry, Stop }
-import ./track { Side, Track, Trail, are_linked, path, whole_path }
+import ./track { Side, Track, Trail, are_linked, has_ties_in_order, path, whole_path }
 
 // The search on one side. It settles the places in order, going outward.
 type Search {
@@ -45,6 +45,7 @@ data Offer { previous: Size, cost: i128 }
 
 pub fn least_waiting_order(track: Track) -> List<Entry> {
   claim is_permutation(result, track.entries()) and grows_outward(track.start, stops_in(result))
+  claim has_ties_in_order(result)
   claim every order: List<Stop> {
     if is_permutation(order, track.stops) {
       total_waiting(track.start, stops_in(result)) <= total_waiting(track.start, order)

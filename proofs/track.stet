@@ -96,6 +96,89 @@ proof fn Track.zigzag_grows_outward(self, near: Trail, far: Trail) {
   runs.run_grows_outward(before, far.side, near.previous[end], far.side.places.size - 1)
 }
 
+proof fn sorting_keeps_ties_in_order(sorted: [Entry], unsorted: [Entry], start: Int) {
+  require has_ties_in_order(unsorted)
+  require keeps_ties(
+    sorted,
+    unsorted,
+    (a, b) => gap(start, a.stop.position) < gap(start, b.stop.position),
+  )
+  claim has_ties_in_order(sorted)
+
+  prove every later in 0..sorted.size {
+    every earlier in 0..later {
+      if sorted[earlier].stop.position == sorted[later].stop.position {
+        sorted[earlier].index < sorted[later].index
+      }
+    }
+  } by {
+    tied_items_kept_order(
+      sorted,
+      unsorted,
+      earlier,
+      later,
+      (a, b) => gap(start, a.stop.position) < gap(start, b.stop.position),
+    )
+  }
+}
+
+// No stop of a run shares a position with one that was served before the run.
+proof fn run_has_ties_in_order(before: [Entry], side: Side, from: Int, to: Int) {
+  require 0 <= from <= to < side.places.size
+  require has_ties_in_order(before), stays_within(stops_in(before), side, from)
+  claim has_ties_in_order(before + side.run(from, to))
+
+  orders.served_means_within(side, from)
+  prove every at, entry in before {
+    stops_in(before)[at] == entry.stop
+      and side.out(entry.stop.position) <= side.places[from].distance
+  }
+
+  prove every entry in side.run(from, to) {
+    side.out(entry.stop.position) > side.places[from].distance
+  }
+
+  prove has_ties_in_order(side.run(from, to))
+}
+
+proof fn Track.sweep_has_ties_in_order(self, first: Direction) {
+  spec near = @side(first)
+  spec far = @side(first.opposite)
+  claim has_ties_in_order(@at_start + near.entries + far.entries)
+
+  run_has_ties_in_order(@at_start, near, 0, near.places.size - 1)
+  run_has_ties_in_order(@at_start + near.entries, far, 0, far.places.size - 1)
+}
+
+proof fn Track.path_has_ties_in_order(self, near: Trail, far: Trail, place: Int) {
+  require go_together(near, far) and 0 <= place < near.previous.size
+  require @has_sides(near.side, far.side)
+  decreases place + near.previous[place]
+  claim has_ties_in_order(@at_start + path(near, far, place))
+
+  if place == 0 { return }
+  turn = near.previous[place]
+  @path_has_ties_in_order(far, near, turn)
+  @path_grows_outward(far, near, turn)
+  run_has_ties_in_order(@at_start + path(far, near, turn), near.side, far.previous[turn], place)
+}
+
+proof fn Track.zigzag_has_ties_in_order(self, near: Trail, far: Trail) {
+  require go_together(near, far) and near.previous.size == near.side.places.size
+  require @has_sides(near.side, far.side)
+  claim has_ties_in_order(@at_start + whole_path(near, far))
+
+  end = near.previous.size - 1
+  @path_has_ties_in_order(near, far, end)
+  @path_grows_outward(near, far, end)
+  run_has_ties_in_order(
+    @at_start + path(near, far, end),
+    far.side,
+    near.previous[end],
+    far.side.places.size - 1,
+  )
+}
+
 pub proof fn trips_grow(side: Side, from: Int, to: Int) {
   require 0 <= from < to < side.places.size
   claim side.trips_within(from) + 2 * side.places[to].distance <= side.trips_within(to)
