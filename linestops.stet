@@ -5,8 +5,8 @@ pub module
 import ./deadlines { on_time_order }
 import ./route
 import ./rules {
-  duration, serves_ties_in_order, serves_in_passing, has_exact_times, has_exact_turns, is_met,
-  is_on_time, numbers_fit, serves_each_once, total_waiting,
+  duration, is_sweep, nearer_way, serves_ties_in_order, serves_in_passing, has_exact_times,
+  has_exact_turns, is_met, is_on_time, numbers_fit, serves_each_once, total_waiting,
 }
 import ./stop
 import ./track { Track }
@@ -51,6 +51,7 @@ pub fn sweep(stops: [Stop], start: Int, first: Direction? = none) -> Route fails
   claim never panics
   claim succeeds == numbers_fit(stops, start)
   claim if succeeds { is_exact(result, stops, start) }
+  claim if succeeds { is_sweep(result, start, first else nearer_way(start, stops)) }
 
   line = Track.new(stops, start)
   line.sweep(first else line.nearer_end())
@@ -64,6 +65,8 @@ pub fn least_waiting(stops: [Stop], start: Int) -> Plan fails TooLarge {
   claim if succeeds {
     is_exact(result.route, stops, start) and is_exact(result.sweep, stops, start)
   }
+
+  claim if succeeds { result.sweep == sweep(stops, start) }
 
   // No order of the stops has a lower weighted total.
   claim every order: List<Stop> {
@@ -96,6 +99,8 @@ pub fn meet_deadlines(stops: [Stop], start: Int) -> Plan fails TooLarge | Imposs
   claim if succeeds {
     is_exact(result.route, stops, start) and is_exact(result.sweep, stops, start)
   }
+
+  claim if succeeds { result.sweep == sweep(stops, start) }
 
   // Nobody on the route is served late.
   claim if succeeds {

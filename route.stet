@@ -56,6 +56,7 @@ pub fn travel(start: Int, order: [Entry]) -> Route {
   }
 
   claim has_exact_times(result, start) and has_exact_turns(result, start)
+  claim corners(result, start) == corners_of(start, stops_in(order))
   claim if grows_outward(start, stops_in(order)) { serves_in_passing(result, start) }
   claim result.waiting >= 0 and result.distance >= 0
   claim result.waiting == total_waiting(start, stops_in(order))

@@ -1,9 +1,14 @@
 // What the claims mean. These definitions follow the spec's words, cover any order of stops, and
 // share nothing with the code. They're never compiled.
 import ./route { Route }
-import ./stop { Entry, Stop }
+import ./stop { Direction, Entry, Stop }
 
 pub spec fn gap(a: Int, b: Int) -> Int { max(a - b, b - a) }
+
+// How far a position is from the start in one direction. It's negative on the other side.
+pub spec fn outward(start: Int, direction: Direction, position: Int) -> Int {
+  if direction == :up { position - start } else { start - position }
+}
 
 // Where the traveler is after serving these stops in order.
 pub spec fn position_after(start: Int, order: [Stop]) -> Int {
@@ -118,4 +123,34 @@ pub spec fn serves_in_passing(route: Route, start: Int) -> Bool {
   every visit in route.visits {
     first_time_at(corners(route, start), visit.stop.position) == visit.arrival
   }
+}
+
+// How far the stops reach from the start in one direction, or 0 if none lies that way.
+pub spec fn reach(start: Int, direction: Direction, stops: [Stop]) -> Int {
+  claim result >= 0 and every stop in stops { outward(start, direction, stop.position) <= result }
+  claim result == 0 or any stop in stops { outward(start, direction, stop.position) == result }
+
+  last = stops.last() else return 0
+  max(reach(start, direction, stops[..stops.size - 1]), outward(start, direction, last.position))
+}
+
+// The way to the nearer end, which is down if they're equally far.
+pub spec fn nearer_way(start: Int, stops: [Stop]) -> Direction {
+  if reach(start, :down, stops) <= reach(start, :up, stops) { :down } else { :up }
+}
+
+// The stops go out from the start the `first` way, nearest first, and then out the other way.
+pub spec fn is_swept(start: Int, first: Direction, order: [Stop]) -> Bool {
+  every later in 0..order.size {
+    every earlier in 0..later {
+      from = outward(start, first, order[earlier].position)
+      to = outward(start, first, order[later].position)
+      if to >= 0 { 0 <= from <= to } else { to <= from }
+    }
+  }
+}
+
+// The route sets out the `first` way, if any stop lies there, and turns at most once.
+pub spec fn is_sweep(route: Route, start: Int, first: Direction) -> Bool {
+  is_swept(start, first, route.visits.map(visit => visit.stop)) and route.turns.size <= 1
 }

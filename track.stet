@@ -6,11 +6,12 @@ part proofs/track
 
 import ./proofs/orders { stays_within }
 import ./proofs/runs
-import ./proofs/turns { grows_outward }
+import ./proofs/turns { corners_of, grows_outward }
 import ./route { Route, travel }
 import ./rules {
-  duration, gap, serves_ties_in_order, serves_in_passing, has_exact_times, has_exact_turns, is_met,
-  is_on_time, numbers_fit, round_trips, serves_each_once, stops_in, total_waiting,
+  corners, duration, gap, is_sweep, is_swept, nearer_way, outward, reach, serves_ties_in_order,
+  serves_in_passing, has_exact_times, has_exact_turns, is_met, is_on_time, numbers_fit, round_trips,
+  serves_each_once, stops_in, total_waiting,
 }
 import ./stop { Direction, Entry, Stop, direction_between, distance_between }
 
@@ -167,6 +168,9 @@ pub fn Track.side(self, direction: Direction) -> read Side {
 
 // The first end is traveled twice, so going to the nearer one first makes the shorter sweep.
 pub fn Track.nearer_end(self) -> Direction {
+  claim result == nearer_way(@start, @stops)
+
+  proof @lengths_are_reaches(@stops)
   if @down.length() <= @up.length() { :down } else { :up }
 }
 
@@ -175,7 +179,9 @@ pub fn Track.sweep(self, first: Direction) -> Route {
   claim has_exact_turns(result, @start) and serves_in_passing(result, @start)
   claim serves_ties_in_order(result)
   claim result.waiting >= 0 and result.distance >= 0
+  claim is_sweep(result, @start, first)
 
+  proof @sweep_is_swept(first)
   proof @sweep_grows_outward(first)
   proof @sweep_has_ties_in_order(first)
   @follow(@at_start + @side(first).entries + @side(first.opposite).entries)
@@ -188,6 +194,8 @@ pub fn Track.follow(self, order: [Entry]) -> Route {
   claim has_exact_turns(result, @start) and serves_in_passing(result, @start)
   claim serves_ties_in_order(result)
   claim result.waiting >= 0 and result.distance >= 0
+  claim result.visits.map(visit => visit.stop) == stops_in(order)
+  claim corners(result, @start) == corners_of(@start, stops_in(order))
   claim result.waiting == total_waiting(@start, stops_in(order))
   claim result.distance == duration(@start, stops_in(order))
   claim if is_on_time(@start, stops_in(order)) {
@@ -229,11 +237,6 @@ pub fn Track.zigzag(self, last_turn: Trail, finish: Trail) -> List<Entry> {
 }
 
 // The claims above are written in terms of these definitions.
-
-// How far a position is from the start in one direction. It's negative on the other side.
-pub spec fn outward(start: Int, direction: Direction, position: Int) -> Int {
-  if direction == :up { position - start } else { start - position }
-}
 
 pub spec fn Side.out(self, position: Int) -> Int { outward(@start, @direction, position) }
 

@@ -1,6 +1,6 @@
 // Facts about any order of a track's stops, whether or not the package would choose it.
 import ../rules {
-  duration, gap, is_met, is_on_time, position_after, stops_in, total_waiting, total_weight,
+  duration, gap, is_met, is_on_time, reach, position_after, stops_in, total_waiting, total_weight,
 }
 import ../stop { Stop }
 import ../track { Place, Side, Track }
@@ -187,4 +187,30 @@ pub proof fn reaches_the_end(side: Side, order: [Stop], place: Int) {
   claim place == side.places.size - 1
 
   served_means_within(side, place)
+}
+
+pub proof fn length_is_reach(side: Side, order: [Stop]) {
+  require is_side_of(side, order)
+
+  spec end = side.places.size - 1
+  claim side.places[end].distance == reach(side.start, side.direction, order)
+
+  if end > 0 { entry_is_in_order(side, order, side.entries.size - 1) }
+  prove every stop in order {
+    if side.out(stop.position) > 0 { side.out(stop.position) <= side.places[end].distance }
+  } by {
+    has_a_place(side, order, stop)
+  }
+}
+
+pub proof fn entries_go_outward(side: Side) {
+  claim every later in 0..side.entries.size {
+    every earlier in 0..later {
+      side.out(side.entries[earlier].stop.position) <= side.out(side.entries[later].stop.position)
+    }
+  }
+
+  prove every later in 0..side.entries.size {
+    every earlier in 0..later { place_of_entry(side, earlier) <= place_of_entry(side, later) }
+  }
 }

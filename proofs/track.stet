@@ -52,6 +52,28 @@ pub proof fn Track.zigzag_reorders_stops(self, near: Trail, far: Trail) {
   reordering_lists_each_once(@at_start + whole_path(near, far), @entries(), @stops)
 }
 
+proof fn Track.lengths_are_reaches(self, order: [Stop]) {
+  require is_permutation(order, @stops)
+  claim @down.length() == reach(@start, :down, order) and @up.length() == reach(@start, :up, order)
+
+  orders.any_order_has_these_sides(self, order)
+  orders.length_is_reach(@down, order)
+  orders.length_is_reach(@up, order)
+}
+
+proof fn Track.sweep_is_swept(self, first: Direction) {
+  spec near = @side(first)
+  spec far = @side(first.opposite)
+  spec order = stops_in(@at_start + near.entries + far.entries)
+  claim is_swept(@start, first, order) and corners_of(@start, order).size <= 3
+
+  orders.entries_go_outward(near)
+  orders.entries_go_outward(far)
+  prove is_swept(@start, first, stops_in(@at_start + near.entries))
+  prove is_swept(@start, first, order)
+  turns.sweep_turns_at_most_once(@start, first, order)
+}
+
 proof fn Track.sweep_grows_outward(self, first: Direction) {
   spec near = @side(first)
   spec far = @side(first.opposite)

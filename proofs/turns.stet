@@ -1,8 +1,9 @@
 // Driving from turn to turn is the same journey as driving from stop to stop.
 import ../rules {
-  duration, first_time_at, gap, is_reversal, length_through, position_after, reverses_at_each,
+  duration, is_swept, outward, first_time_at, gap, is_reversal, length_through, position_after,
+  reverses_at_each,
 }
-import ../stop { Stop }
+import ../stop { Direction, Stop }
 
 // The start, the turns and the end of an order. Each stop either makes the last leg longer, or
 // begins a new one.
@@ -82,4 +83,19 @@ pub proof fn is_first_reached_when_served(start: Int, order: [Stop], done: Int) 
   after_one_more(start, order, position)
   is_first_reached_when_served(start, earlier, min(done, earlier.size))
   if is_new(start, earlier, position) { new_is_unreached(start, earlier, position) }
+}
+
+// A sweep has a turn only if it has been out the first way, and is now on the other side.
+pub proof fn sweep_turns_at_most_once(start: Int, first: Direction, order: [Stop]) {
+  require is_swept(start, first, order)
+
+  spec points = corners_of(start, order)
+  claim points.size <= 3
+  claim if points.size == 3 {
+    outward(start, first, points[1]) > 0 and outward(start, first, points[2]) < 0
+  }
+
+  if order.size > 0 {
+    sweep_turns_at_most_once(start, first, order[..order.size - 1])
+  }
 }

@@ -32,6 +32,22 @@ test "a sweep is truthful, and turns at most once" (
   expect route.turns.size <= 1
 }
 
+test "a sweep turns at the end that it's sent to, if there are stops on both sides" (
+  samples: List<Sample>,
+  start: Near,
+) {
+  stops = stops_of(samples)
+  positions = stops.map(stop => stop.position) + [start]
+  (low, high) = (positions.min() else start, positions.max() else start)
+  if low < start < high {
+    expect sweep(stops, start, :down).turns == [low]
+    expect sweep(stops, start, :up).turns == [high]
+    expect sweep(stops, start).turns == [if start - low <= high - start { low } else { high }]
+  } else {
+    expect sweep(stops, start, each<Direction?>(none, :down, :up)).turns == []
+  }
+}
+
 test "numbers are accepted right up to what an Int holds" {
   most = Int.max_value()
   expect sweep([Stop { position: most / 2, weight: most }], 0).waiting == i128(most / 2) * most
