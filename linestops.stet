@@ -3,6 +3,7 @@
 pub module
 
 import ./deadlines { on_time_order }
+import ./proofs/orders { no_order_is_shorter, shortest_distance }
 import ./route
 import ./rules {
   duration, is_sweep, nearer_way, serves_ties_in_order, serves_in_passing, has_exact_times,
@@ -53,6 +54,19 @@ pub fn sweep(stops: [Stop], start: Int, first: Direction? = none) -> Route fails
   claim if succeeds { is_exact(result, stops, start) }
   claim if succeeds { is_sweep(result, start, first else nearer_way(start, stops)) }
 
+  // No order of the stops is shorter than the plain sweep.
+  claim every order: List<Stop> {
+    if succeeds and first is none and is_permutation(order, stops) {
+      result.distance <= duration(start, order)
+    }
+  }
+
+  prove every order: List<Stop> {
+    if is_permutation(order, stops) { duration(start, order) >= shortest_distance(start, stops) }
+  } by {
+    no_order_is_shorter(start, order, stops)
+  }
+
   line = Track.new(stops, start)
   line.sweep(first else line.nearer_end())
 }
@@ -62,10 +76,7 @@ pub fn least_waiting(stops: [Stop], start: Int) -> Plan fails TooLarge {
   claim terminates
   claim never panics
   claim succeeds == numbers_fit(stops, start)
-  claim if succeeds {
-    is_exact(result.route, stops, start) and is_exact(result.sweep, stops, start)
-  }
-
+  claim if succeeds { is_plan_for(result, stops, start) }
   claim if succeeds { result.sweep == sweep(stops, start) }
 
   // No order of the stops has a lower weighted total.
@@ -75,11 +86,7 @@ pub fn least_waiting(stops: [Stop], start: Int) -> Plan fails TooLarge {
     }
   }
 
-  // The plan can be compared without overflow, and the sweep is only given up for a gain.
-  claim if succeeds {
-    result.waiting_saved() returns _ and result.extra_distance() returns _
-  }
-
+  // The sweep is only given up for a gain.
   claim if succeeds { result.waiting_saved() > 0 or result.route == result.sweep }
 
   line = Track.new(stops, start)
@@ -96,10 +103,7 @@ pub fn meet_deadlines(stops: [Stop], start: Int) -> Plan fails TooLarge | Imposs
   claim terminates
   claim never panics
   claim (fails TooLarge) == not numbers_fit(stops, start)
-  claim if succeeds {
-    is_exact(result.route, stops, start) and is_exact(result.sweep, stops, start)
-  }
-
+  claim if succeeds { is_plan_for(result, stops, start) }
   claim if succeeds { result.sweep == sweep(stops, start) }
 
   // Nobody on the route is served late.
@@ -108,11 +112,6 @@ pub fn meet_deadlines(stops: [Stop], start: Int) -> Plan fails TooLarge | Imposs
   }
 
   claim if succeeds { result.route.late().is_empty() }
-
-  // The plan can be compared without overflow.
-  claim if succeeds {
-    result.waiting_saved() returns _ and result.extra_distance() returns _
-  }
 
   // If any order is on time, the deadlines aren't declared impossible, and the route is no longer.
   claim every order: List<Stop> {
@@ -134,4 +133,14 @@ spec fn is_exact(route: Route, stops: [Stop], start: Int) -> Bool {
     and has_exact_times(route, start)
     and has_exact_turns(route, start)
     and serves_in_passing(route, start)
+}
+
+// Both routes are exact. Comparing them never overflows, and the sweep is never the longer one.
+spec fn is_plan_for(plan: Plan, stops: [Stop], start: Int) -> Bool {
+  is_exact(plan.route, stops, start)
+    and is_exact(plan.sweep, stops, start)
+    and is_sweep(plan.sweep, start, nearer_way(start, stops))
+    and plan.waiting_saved() returns _
+    and plan.extra_distance() returns _
+    and plan.extra_distance() >= 0
 }

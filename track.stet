@@ -4,7 +4,7 @@
 // route is then just a series of turns, on one side and the other.
 part proofs/track
 
-import ./proofs/orders { stays_within }
+import ./proofs/orders { shortest_distance, stays_within }
 import ./proofs/runs
 import ./proofs/turns { corners_of, grows_outward }
 import ./route { Route, travel }
@@ -180,8 +180,12 @@ pub fn Track.sweep(self, first: Direction) -> Route {
   claim serves_ties_in_order(result)
   claim result.waiting >= 0 and result.distance >= 0
   claim is_sweep(result, @start, first)
+  claim if first == nearer_way(@start, @stops) {
+    result.distance == shortest_distance(@start, @stops)
+  }
 
   proof @sweep_is_swept(first)
+  proof @nearer_sweep_is_shortest(first)
   proof @sweep_grows_outward(first)
   proof @sweep_has_ties_in_order(first)
   @follow(@at_start + @side(first).entries + @side(first.opposite).entries)
@@ -196,6 +200,7 @@ pub fn Track.follow(self, order: [Entry]) -> Route {
   claim result.waiting >= 0 and result.distance >= 0
   claim result.visits.map(visit => visit.stop) == stops_in(order)
   claim corners(result, @start) == corners_of(@start, stops_in(order))
+  claim result.distance >= shortest_distance(@start, @stops)
   claim result.waiting == total_waiting(@start, stops_in(order))
   claim result.distance == duration(@start, stops_in(order))
   claim if is_on_time(@start, stops_in(order)) {
@@ -203,6 +208,7 @@ pub fn Track.follow(self, order: [Entry]) -> Route {
   }
 
   proof reordering_lists_each_once(order, @entries(), @stops)
+  proof orders.no_order_is_shorter(@start, stops_in(order), @stops)
   route = travel(@start, order)
   proof visits_serve_each_once(route, order, @stops)
   route

@@ -214,3 +214,26 @@ pub proof fn entries_go_outward(side: Side) {
     every earlier in 0..later { place_of_entry(side, earlier) <= place_of_entry(side, later) }
   }
 }
+
+// Both ends have to be reached, and one of them has to be come back from.
+pub spec fn shortest_distance(start: Int, stops: [Stop]) -> Int {
+  (down, up) = (reach(start, :down, stops), reach(start, :up, stops))
+  down + up + min(down, up)
+}
+
+// Going on back to the start would make a round trip to each end.
+proof fn covers_both_ends(start: Int, order: [Stop]) {
+  claim duration(start, order) + gap(start, position_after(start, order))
+    >= 2 * reach(start, :down, order) + 2 * reach(start, :up, order)
+
+  if order.size > 0 { covers_both_ends(start, order[..order.size - 1]) }
+}
+
+pub proof fn no_order_is_shorter(start: Int, order: [Stop], stops: [Stop]) {
+  require is_permutation(order, stops)
+  claim duration(start, order) >= shortest_distance(start, stops)
+
+  covers_both_ends(start, order)
+  prove reach(start, :down, order) == reach(start, :down, stops)
+  prove reach(start, :up, order) == reach(start, :up, stops)
+}

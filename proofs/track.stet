@@ -74,6 +74,25 @@ proof fn Track.sweep_is_swept(self, first: Direction) {
   turns.sweep_turns_at_most_once(@start, first, order)
 }
 
+proof fn Track.nearer_sweep_is_shortest(self, first: Direction) {
+  spec near = @side(first)
+  spec far = @side(first.opposite)
+  claim if first == nearer_way(@start, @stops) {
+    duration(@start, stops_in(@at_start + near.entries + far.entries))
+      == shortest_distance(@start, @stops)
+  }
+
+  @lengths_are_reaches(@stops)
+  runs.staying_costs_nothing(@start, 0, stops_in(@at_start))
+  if near.places.size > 1 {
+    runs.after_run(stops_in(@at_start), near, 0, near.places.size - 1, 0)
+  }
+
+  if far.places.size > 1 {
+    runs.after_run(stops_in(@at_start + near.entries), far, 0, far.places.size - 1, 0)
+  }
+}
+
 proof fn Track.sweep_grows_outward(self, first: Direction) {
   spec near = @side(first)
   spec far = @side(first.opposite)

@@ -48,6 +48,11 @@ test "a sweep turns at the end that it's sent to, if there are stops on both sid
   }
 }
 
+test "no order is shorter than the plain sweep" (positions: List<Near>, start: Near) {
+  stops = positions.first_items(6).map(position => Stop { position })
+  expect sweep(stops, start).distance == model.soonest_finish_of_any_order(stops, start)
+}
+
 test "numbers are accepted right up to what an Int holds" {
   most = Int.max_value()
   expect sweep([Stop { position: most / 2, weight: most }], 0).waiting == i128(most / 2) * most
