@@ -113,6 +113,9 @@ pub fn meet_deadlines(stops: [Stop], start: Int) -> Plan fails TooLarge | Imposs
 
   claim if succeeds { result.route.late().is_empty() }
 
+  // The sweep is only given up if it makes somebody late.
+  claim if succeeds and result.sweep.late().is_empty() { result.route == result.sweep }
+
   // If any order is on time, the deadlines aren't declared impossible, and the route is no longer.
   claim every order: List<Stop> {
     if is_permutation(order, stops) and is_on_time(start, order) {
@@ -122,7 +125,9 @@ pub fn meet_deadlines(stops: [Stop], start: Int) -> Plan fails TooLarge | Imposs
 
   line = Track.new(stops, start)
   order = on_time_order(line) else fail Impossible {}
-  Plan { route: line.follow(order), sweep: line.sweep(line.nearer_end()) }
+  plain = line.sweep(line.nearer_end())
+  prove if plain.late().is_empty() { order == line.swept(line.nearer_end()) }
+  Plan { route: line.follow(order), sweep: plain }
 }
 
 // The route serves each stop exactly once, on first getting there, and its times and turns follow

@@ -180,6 +180,7 @@ pub fn Track.sweep(self, first: Direction) -> Route {
   claim serves_ties_in_order(result)
   claim result.waiting >= 0 and result.distance >= 0
   claim is_sweep(result, @start, first)
+  claim if result.late().is_empty() { is_on_time(@start, stops_in(@swept(first))) }
   claim if first == nearer_way(@start, @stops) {
     result.distance == shortest_distance(@start, @stops)
   }
@@ -203,9 +204,8 @@ pub fn Track.follow(self, order: [Entry]) -> Route {
   claim result.distance >= shortest_distance(@start, @stops)
   claim result.waiting == total_waiting(@start, stops_in(order))
   claim result.distance == duration(@start, stops_in(order))
-  claim if is_on_time(@start, stops_in(order)) {
-    every visit in result.visits { is_met(visit.stop, visit.arrival) }
-  }
+  claim is_on_time(@start, stops_in(order))
+    == every visit in result.visits { is_met(visit.stop, visit.arrival) }
 
   proof reordering_lists_each_once(order, @entries(), @stops)
   proof orders.no_order_is_shorter(@start, stops_in(order), @stops)
@@ -264,6 +264,10 @@ pub spec fn are_places_of(places: [Place], entries: [Entry], start: Int) -> Bool
 }
 
 pub spec fn Track.entries(self) -> [Entry] { @at_start + @down.entries + @up.entries }
+
+pub spec fn Track.swept(self, first: Direction) -> [Entry] {
+  @at_start + @side(first).entries + @side(first.opposite).entries
+}
 
 pub spec fn Track.has_sides(self, near: Side, far: Side) -> Bool {
   (near == @down and far == @up) or (near == @up and far == @down)

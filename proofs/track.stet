@@ -52,7 +52,7 @@ pub proof fn Track.zigzag_reorders_stops(self, near: Trail, far: Trail) {
   reordering_lists_each_once(@at_start + whole_path(near, far), @entries(), @stops)
 }
 
-proof fn Track.lengths_are_reaches(self, order: [Stop]) {
+pub proof fn Track.lengths_are_reaches(self, order: [Stop]) {
   require is_permutation(order, @stops)
   claim @down.length() == reach(@start, :down, order) and @up.length() == reach(@start, :up, order)
 

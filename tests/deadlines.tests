@@ -44,6 +44,11 @@ test "the earliest deadline isn't always served first" {
   expect meet_deadlines([due(10, 12), due(-1, 13)], 0).route.order() == [1, 0]
 }
 
+test "an on-time sweep is kept when the other way round finishes as soon" {
+  stops = [due(3, 9), due(-3, 9)]
+  expect meet_deadlines(stops, 0).route.order() == [1, 0]
+}
+
 test "without deadlines it's the sweep" {
   stops = at(each<List<Int>>([], [0], [3, -3], [5, -9, 2], [-5, 9, -2]))
   expect meet_deadlines(stops, 0).route == sweep(stops, 0)
