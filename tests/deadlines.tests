@@ -40,6 +40,19 @@ test "one unit less makes that impossible" {
   expect meet_deadlines(stops, 0) fails Impossible {}
 }
 
+test "the README's example goes up first, to meet its one deadline" {
+  stops = [
+    Stop { position: -20 },
+    Stop { position: -2, weight: 10 },
+    Stop { position: 3, weight: 10 },
+    due(40, 50),
+  ]
+
+  route = meet_deadlines(stops, 0).route
+  expect route.visits.map(visit => visit.arrival) == [3, 40, 82, 100]
+  expect route.turns == [40]
+}
+
 test "the earliest deadline isn't always served first" {
   expect meet_deadlines([due(10, 12), due(-1, 13)], 0).route.order() == [1, 0]
 }

@@ -1,5 +1,5 @@
 // Small cases are stretched until they only just fit, and their answers have to stretch with them.
-import linestops { Impossible, Stop, least_waiting, meet_deadlines }
+import linestops { Impossible, Route, Stop, least_waiting, meet_deadlines }
 import ./model { Sample, stops_of }
 
 fn largest_stretch(stops: [Stop]) -> Int {
@@ -29,5 +29,23 @@ test "deadlines are exact with the largest distances" (samples: List<Sample>) {
     expect meet_deadlines(large, 0).route.distance == finish * stretch
   } else {
     expect meet_deadlines(large, 0) fails Impossible {}
+  }
+}
+
+fn expect_moved(moved: Route, route: Route, shift: Int) {
+  expect moved.visits.map(visit => (visit.index, visit.arrival))
+    == route.visits.map(visit => (visit.index, visit.arrival))
+  expect moved.turns == route.turns.map(turn => turn + shift)
+}
+
+test "moving the line to either end of the Ints only moves the turns" (samples: List<Sample>) {
+  stops = stops_of(samples)
+  start = each(Int.min_value() + 6, Int.max_value() - 6)
+  moved = stops.map(stop => Stop { ..stop, position: stop.position + start })
+  expect_moved(least_waiting(moved, start).route, least_waiting(stops, 0).route, start)
+  if model.soonest_finish_by_stretches(stops, 0) is none {
+    expect meet_deadlines(moved, start) fails Impossible {}
+  } else {
+    expect_moved(meet_deadlines(moved, start).route, meet_deadlines(stops, 0).route, start)
   }
 }

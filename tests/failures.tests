@@ -1,0 +1,24 @@
+import linestops { Impossible, Stop, TooLarge, least_waiting, meet_deadlines, sweep }
+
+const most = Int.max_value()
+
+test "every call says that the distances are too large" {
+  stops = [Stop { position: most / 2 }, Stop { position: -1 }]
+  expect sweep(stops, 0) fails :distances
+  expect least_waiting(stops, 0) fails :distances
+  expect meet_deadlines(stops, 0) fails TooLarge.distances
+}
+
+test "every call says that the weights are too large" {
+  stops = [Stop { position: 1, weight: most }, Stop { position: 2 }]
+  expect sweep(stops, 0) fails :weights
+  expect least_waiting(stops, 0) fails :weights
+  expect meet_deadlines(stops, 0) fails TooLarge.weights
+}
+
+test "each failure's message names its cause" {
+  expect "{Impossible {}}" == "no order meets all the deadlines"
+  expect "{TooLarge.weights}" == "the stops' weights add up to more than an Int holds"
+  expect "{TooLarge.distances}"
+    == "the round trips from the start to each stop add up to more than an Int holds"
+}
