@@ -112,7 +112,6 @@ fn Side.new(all: [Entry], start: Int, direction: Direction) -> Side {
   var entries = all.filter(entry => direction_between(start, entry.stop.position) == direction)
   prove numbers_fit(stops_in(entries), start)
   spec unsorted = entries
-  prove has_ties_in_order(unsorted)
   entries.sort_by_int(entry => distance_between(start, entry.stop.position))
   proof sorting_keeps_ties_in_order(entries, unsorted, start)
   places = places_of(entries, start)

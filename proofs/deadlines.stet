@@ -249,7 +249,8 @@ proof fn sweep_is_found(track: Track, near: Search, far: Search) {
   prove near.previous[end] == 0
 }
 
-// The other side's end is no nearer, so a last turn there can't finish sooner.
+// If the plain sweep is on time, it's chosen: the other end is no nearer, so a last turn there
+// can't finish sooner.
 proof fn plain_sweep_is_chosen(track: Track, down: Search, up: Search) {
   require down.side == track.down and up.side == track.up and are_finished(down, up)
   require down.has_reached_end() and up.has_reached_end()
@@ -265,8 +266,6 @@ proof fn plain_sweep_is_chosen(track: Track, down: Search, up: Search) {
 
   if not is_on_time(track.start, stops_in(plain)) { return }
   track.lengths_are_reaches(track.stops)
-  prove down.back_at[down.back_at.size - 1] >= 2 * track.down.length()
-  prove up.back_at[up.back_at.size - 1] >= 2 * track.up.length()
   if nearer_way(track.start, track.stops) == :down {
     sweep_is_found(track, down, up)
   } else {

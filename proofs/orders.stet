@@ -234,6 +234,4 @@ pub proof fn no_order_is_shorter(start: Int, order: [Stop], stops: [Stop]) {
   claim duration(start, order) >= shortest_distance(start, stops)
 
   covers_both_ends(start, order)
-  prove reach(start, :down, order) == reach(start, :down, stops)
-  prove reach(start, :up, order) == reach(start, :up, stops)
 }

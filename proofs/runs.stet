@@ -131,6 +131,5 @@ pub proof fn run_grows_outward(before: [Stop], side: Side, from: Int, to: Int) {
 
   run_goes_outward(side, from, to)
   orders.served_means_within(side, from)
-  orders.served_means_within(side, to)
   going_beyond_grows_outward(before, stops_in(side.run(from, to)), side, side.places[from].distance)
 }

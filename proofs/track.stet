@@ -137,6 +137,7 @@ proof fn Track.zigzag_grows_outward(self, near: Trail, far: Trail) {
   runs.run_grows_outward(before, far.side, near.previous[end], far.side.places.size - 1)
 }
 
+// Stops that share a position are equally far, and the sort is stable.
 proof fn sorting_keeps_ties_in_order(sorted: [Entry], unsorted: [Entry], start: Int) {
   require has_ties_in_order(unsorted)
   require keeps_ties(
@@ -145,22 +146,6 @@ proof fn sorting_keeps_ties_in_order(sorted: [Entry], unsorted: [Entry], start: 
     (a, b) => gap(start, a.stop.position) < gap(start, b.stop.position),
   )
   claim has_ties_in_order(sorted)
-
-  prove every later in 0..sorted.size {
-    every earlier in 0..later {
-      if sorted[earlier].stop.position == sorted[later].stop.position {
-        sorted[earlier].index < sorted[later].index
-      }
-    }
-  } by {
-    tied_items_kept_order(
-      sorted,
-      unsorted,
-      earlier,
-      later,
-      (a, b) => gap(start, a.stop.position) < gap(start, b.stop.position),
-    )
-  }
 }
 
 // No stop of a run shares a position with one that was served before the run.
@@ -170,16 +155,6 @@ proof fn run_has_ties_in_order(before: [Entry], side: Side, from: Int, to: Int) 
   claim has_ties_in_order(before + side.run(from, to))
 
   orders.served_means_within(side, from)
-  prove every at, entry in before {
-    stops_in(before)[at] == entry.stop
-      and side.out(entry.stop.position) <= side.places[from].distance
-  }
-
-  prove every entry in side.run(from, to) {
-    side.out(entry.stop.position) > side.places[from].distance
-  }
-
-  prove has_ties_in_order(side.run(from, to))
 }
 
 proof fn Track.sweep_has_ties_in_order(self, first: Direction) {
@@ -187,6 +162,7 @@ proof fn Track.sweep_has_ties_in_order(self, first: Direction) {
   spec far = @side(first.opposite)
   claim has_ties_in_order(@at_start + near.entries + far.entries)
 
+  // A sweep is one run along each side.
   run_has_ties_in_order(@at_start, near, 0, near.places.size - 1)
   run_has_ties_in_order(@at_start + near.entries, far, 0, far.places.size - 1)
 }

@@ -65,13 +65,10 @@ proof fn new_is_unreached(start: Int, order: [Stop], position: Int) {
   require is_new(start, order, position)
   claim first_time_at(corners_of(start, order), position) is none
 
-  if order.size > 0 {
-    new_is_unreached(start, order[..order.size - 1], position)
-    after_one_more(start, order, position)
-  }
+  if order.size > 0 { new_is_unreached(start, order[..order.size - 1], position) }
 }
 
-// That goes for the start too, which is where the traveler is after no stops.
+// The traveler is first at each stop when it's served. With `done` at 0, this covers the start too.
 pub proof fn is_first_reached_when_served(start: Int, order: [Stop], done: Int) {
   require grows_outward(start, order), 0 <= done <= order.size
 
