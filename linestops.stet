@@ -6,8 +6,7 @@ import ./deadlines { on_time_order }
 import ./proofs/orders { no_order_is_shorter, shortest_distance }
 import ./route
 import ./rules {
-  duration, is_sweep, nearer_way, serves_ties_in_order, serves_in_passing, has_exact_times,
-  has_exact_turns, is_met, is_on_time, numbers_fit, serves_each_once, total_waiting,
+  duration, is_exact, is_met, is_on_time, is_sweep, nearer_way, numbers_fit, total_waiting,
 }
 import ./stop
 import ./track { Track }
@@ -128,16 +127,6 @@ pub fn meet_deadlines(stops: [Stop], start: Int) -> Plan fails TooLarge | Imposs
   plain = line.sweep(line.nearer_end())
   prove if plain.late().is_empty() { order == line.swept(line.nearer_end()) }
   Plan { route: line.follow(order), sweep: plain }
-}
-
-// The route serves each stop exactly once, on first getting there, and its times and turns follow
-// from the distances.
-spec fn is_exact(route: Route, stops: [Stop], start: Int) -> Bool {
-  serves_each_once(route, stops)
-    and serves_ties_in_order(route)
-    and has_exact_times(route, start)
-    and has_exact_turns(route, start)
-    and serves_in_passing(route, start)
 }
 
 // Both routes are exact. Comparing them never overflows, and the sweep is never the longer one.

@@ -1,8 +1,8 @@
 // Works out what happens when stops are served in a given order.
 import ./proofs/turns { corners_are_exact, corners_of, grows_outward, is_first_reached_when_served }
 import ./rules {
-  corners, first_time_at, serves_in_passing, duration, has_exact_times, has_exact_turns, gap,
-  is_met, numbers_fit, position_after, round_trips, stops_in, total_waiting, total_weight,
+  corners, duration, first_time_at, gap, has_exact_times, has_exact_turns, is_met, numbers_fit,
+  position_after, round_trips, serves_in_passing, stops_in, total_waiting, total_weight,
 }
 import ./stop { Direction, Entry, Stop, direction_between, distance_between }
 

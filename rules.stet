@@ -125,6 +125,16 @@ pub spec fn serves_in_passing(route: Route, start: Int) -> Bool {
   }
 }
 
+// The route serves each stop exactly once, on first getting there, and its times and turns follow
+// from the distances.
+pub spec fn is_exact(route: Route, stops: [Stop], start: Int) -> Bool {
+  serves_each_once(route, stops)
+    and serves_ties_in_order(route)
+    and has_exact_times(route, start)
+    and has_exact_turns(route, start)
+    and serves_in_passing(route, start)
+}
+
 // How far the stops reach from the start in one direction, or 0 if none lies that way.
 pub spec fn reach(start: Int, direction: Direction, stops: [Stop]) -> Int {
   claim result >= 0 and every stop in stops { outward(start, direction, stop.position) <= result }

@@ -9,9 +9,8 @@ import ./proofs/runs
 import ./proofs/turns { corners_of, grows_outward }
 import ./route { Route, travel }
 import ./rules {
-  corners, duration, gap, is_sweep, is_swept, nearer_way, outward, reach, serves_ties_in_order,
-  serves_in_passing, has_exact_times, has_exact_turns, is_met, is_on_time, numbers_fit, round_trips,
-  serves_each_once, stops_in, total_waiting,
+  corners, duration, gap, is_exact, is_met, is_on_time, is_sweep, is_swept, nearer_way, numbers_fit,
+  outward, reach, round_trips, serves_each_once, stops_in, total_waiting,
 }
 import ./stop { Direction, Entry, Stop, direction_between, distance_between }
 
@@ -174,9 +173,7 @@ pub fn Track.nearer_end(self) -> Direction {
 }
 
 pub fn Track.sweep(self, first: Direction) -> Route {
-  claim serves_each_once(result, @stops) and has_exact_times(result, @start)
-  claim has_exact_turns(result, @start) and serves_in_passing(result, @start)
-  claim serves_ties_in_order(result)
+  claim is_exact(result, @stops, @start)
   claim result.waiting >= 0 and result.distance >= 0
   claim is_sweep(result, @start, first)
   claim if result.late().is_empty() { is_on_time(@start, stops_in(@swept(first))) }
@@ -194,9 +191,7 @@ pub fn Track.sweep(self, first: Direction) -> Route {
 pub fn Track.follow(self, order: [Entry]) -> Route {
   proved require is_permutation(order, @entries()) and grows_outward(@start, stops_in(order))
   proved require has_ties_in_order(order)
-  claim serves_each_once(result, @stops) and has_exact_times(result, @start)
-  claim has_exact_turns(result, @start) and serves_in_passing(result, @start)
-  claim serves_ties_in_order(result)
+  claim is_exact(result, @stops, @start)
   claim result.waiting >= 0 and result.distance >= 0
   claim result.visits.map(visit => visit.stop) == stops_in(order)
   claim corners(result, @start) == corners_of(@start, stops_in(order))

@@ -64,7 +64,7 @@ pub proof fn Track.lengths_are_reaches(self, order: [Stop]) {
 proof fn Track.sweep_is_swept(self, first: Direction) {
   spec near = @side(first)
   spec far = @side(first.opposite)
-  spec order = stops_in(@at_start + near.entries + far.entries)
+  spec order = stops_in(@swept(first))
   claim is_swept(@start, first, order) and corners_of(@start, order).size <= 3
 
   orders.entries_go_outward(near)
@@ -78,8 +78,7 @@ proof fn Track.nearer_sweep_is_shortest(self, first: Direction) {
   spec near = @side(first)
   spec far = @side(first.opposite)
   claim if first == nearer_way(@start, @stops) {
-    duration(@start, stops_in(@at_start + near.entries + far.entries))
-      == shortest_distance(@start, @stops)
+    duration(@start, stops_in(@swept(first))) == shortest_distance(@start, @stops)
   }
 
   @lengths_are_reaches(@stops)
@@ -96,7 +95,7 @@ proof fn Track.nearer_sweep_is_shortest(self, first: Direction) {
 proof fn Track.sweep_grows_outward(self, first: Direction) {
   spec near = @side(first)
   spec far = @side(first.opposite)
-  claim grows_outward(@start, stops_in(@at_start + near.entries + far.entries))
+  claim grows_outward(@start, stops_in(@swept(first)))
 
   runs.staying_grows_outward(@start, stops_in(@at_start))
   runs.run_grows_outward(stops_in(@at_start), near, 0, near.places.size - 1)
@@ -160,7 +159,7 @@ proof fn run_has_ties_in_order(before: [Entry], side: Side, from: Int, to: Int) 
 proof fn Track.sweep_has_ties_in_order(self, first: Direction) {
   spec near = @side(first)
   spec far = @side(first.opposite)
-  claim has_ties_in_order(@at_start + near.entries + far.entries)
+  claim has_ties_in_order(@swept(first))
 
   // A sweep is one run along each side.
   run_has_ties_in_order(@at_start, near, 0, near.places.size - 1)
