@@ -20,5 +20,6 @@
 ## Other rules
 - If the sweep is as good as the best order, the sweep is what's returned.
 - If both ends are equally far, a sweep goes down first.
+- A sweep that's told to set out a way where no stop lies goes straight the other way.
 - Stops that share a position are served in the caller's order, and those at the start at time 0.
 - A deadline before time 0 can't be met.

@@ -55,21 +55,48 @@ stops take about a quarter of a second, in a program that peaks near 300 MB.
 
 ## What's proved
 These hold for every input, given that Stet's standard library does what it says and memory doesn't run out.
-- Every route serves each stop exactly once.
+
+Of every route that a call returns, including a Plan's `sweep`:
+- It serves each stop exactly once. Stops that share a position are served in the order of your list.
 - Each arrival is the one before it plus the distance between the two stops, and `distance` and
   `waiting` follow exactly from the arrivals.
-- No order of the stops has a lower weighted total than `least_waiting`'s route.
-- `meet_deadlines` serves no stop late, and no order that's on time finishes sooner.
+- A crane that goes from the start to each of `turns`, and then to the last stop, reverses at every
+  turn and covers exactly `distance`. It first gets to each stop at that stop's arrival time, so it
+  passes none without serving it.
+
+Of each call:
+- `sweep` serves the stops at the start, then those that lie the way it was told, and then the rest,
+  nearest first on each side. It turns at most once. If it isn't told, it goes toward the nearer end,
+  or down if they're equally far, and then no order is shorter.
+- A Plan's `sweep` is just what `sweep(stops, start)` returns.
+- No order of the stops has a lower weighted total than `least_waiting`'s route. That route is the
+  sweep unless it waits less.
+- `meet_deadlines` serves no stop late, and no order that's on time finishes sooner. Its route is the
+  sweep if the sweep is on time.
 - It fails with `Impossible` only when no order meets all the deadlines.
 - The three calls always end and never panic. They fail with `TooLarge` exactly as said above.
 
-The claims are in linestops.stet, the terms that they use are in rules.stet, and the reasoning is in proofs/.
+Of the helpers:
+- `order()` gives each visit's index. `is_late()` is true just when a visit comes after its deadline,
+  and `late()` lists just those visits, in order.
+- `waiting_saved()` is the sweep's waiting less the route's, and `extra_distance()` is the route's
+  distance less the sweep's. On a Plan that a call returned, neither overflows, and `extra_distance()`
+  is never negative.
+
+The claims are in linestops.stet and route.stet, the terms that they use are in rules.stet, and the
+reasoning is in proofs/. The proofs stop at the values that the calls return. Nothing says that a
+Route or a Plan which you build or change yourself keeps these rules.
+
+## What's checked at run time
+- Making a Stop with a negative weight panics.
+- `waiting_saved()` and `extra_distance()` panic if they overflow, which takes a Plan of your own making.
 
 ## What's only tested
-- `turns` lists just the places where the traveler turns, and no stop is passed without being served.
-  The tests replay routes one unit of distance at a time.
-- A sweep goes the way described, and ties are broken as NOTES.md says.
-- `order()`, `late()`, `is_late()`, `waiting_saved()` and `extra_distance()`.
+- Whether a `TooLarge` blames the distances or the weights, and the words of each failure's message.
+- The time and memory above, which were measured with test/large.stet. It runs a million stops and
+  prints the times, but sets no limit on them.
 
-The tests also compare both searches with trying every order, and with the textbook quadratic method.
-The time and memory above were measured with test/large.stet, which runs a million stops.
+If several orders are equally good and the sweep isn't among them, nothing says which is returned.
+
+The tests also replay routes one unit of distance at a time, and compare both searches with trying
+every order, and with the textbook quadratic method.
