@@ -49,6 +49,10 @@ All numbers are whole, so choose a unit that's small enough, such as millimeters
 at time 0, covers one unit of distance in one unit of time, and stays at the last stop. So give a
 deadline as the distance that could be traveled by then. Arriving at the deadline is on time.
 
+If several orders are equally good and the plain sweep isn't among them, nothing says which is
+returned. So `least_waiting` may turn more often and go farther than another order with the same
+total, above all when some weights are 0.
+
 Each call fails with `TooLarge` if the weights, or the round trips from the start to each stop, add up
 to more than an Int holds (about 9.2 × 10^18). Each takes O(n log n) time and O(n) memory: a million
 stops take about a quarter of a second, in a program that peaks near 300 MB.
@@ -87,6 +91,9 @@ The claims are in linestops.stet and route.stet, the terms that they use are in 
 reasoning is in proofs/. The proofs stop at the values that the calls return. Nothing says that a
 Route or a Plan which you build or change yourself keeps these rules.
 
+To rely on the calls not panicking, write `claim never panics` on your function that makes them. A
+release refuses these calls under `must not panic`.
+
 ## What's checked at run time
 - Making a Stop with a negative weight panics.
 - `waiting_saved()` and `extra_distance()` panic if they overflow, which takes a Plan of your own making.
@@ -95,8 +102,6 @@ Route or a Plan which you build or change yourself keeps these rules.
 - Whether a `TooLarge` blames the distances or the weights, and the words of each failure's message.
 - The time and memory above, which were measured with test/large.stet. It runs a million stops and
   prints the times, but sets no limit on them.
-
-If several orders are equally good and the sweep isn't among them, nothing says which is returned.
 
 The tests also replay routes one unit of distance at a time, and compare both searches with trying
 every order, and with the textbook quadratic method.
