@@ -70,7 +70,8 @@ pub fn sweep(stops: [Stop], start: Int, first: Direction? = none) -> Route fails
   line.sweep(first else line.nearer_end())
 }
 
-// Finds the order with the lowest sum of weight times arrival. It pays no heed to deadlines.
+// Finds the order with the lowest sum of weight times arrival, and of several such orders, one that
+// covers the least distance. It pays no heed to deadlines.
 pub fn least_waiting(stops: [Stop], start: Int) -> Plan fails TooLarge {
   claim terminates
   claim never panics

@@ -1,4 +1,4 @@
-// Finds the turns that make the weighted total of arrivals least.
+// Finds the turns that make the weighted total of arrivals least, and of those the shortest.
 //
 // No stop can be served sooner than its distance from the start. A turn at distance d delays every
 // stop that's still waiting by a further 2d, so it costs 2d times their weight. That weight depends
@@ -7,6 +7,10 @@
 //
 // There are far too many hops to try each. But for a given earlier turn, the cost is a straight
 // line in d, so an Envelope finds the best one. It takes O(n log n) time in all.
+//
+// Of the earlier turns that cost the same, the Envelope gives the nearest. That's also the shortest
+// way, since a turn farther out never follows a nearer one than its neighbor does. So distances
+// only have to be compared at the end, to choose the side of the last turn.
 part proofs/waiting
 
 import ./envelope { Envelope, Line, height }
@@ -84,13 +88,27 @@ pub fn least_waiting_order(track: Track) -> List<Entry> {
   }
 
   // After a turn at one end, all that's left is the run to the other, which delays nobody.
-  if down.costs[track.down.end()] <= up.costs[track.up.end()] {
+  down_last = (down.costs[track.down.end()], zigzag_length(down.trail(), up.trail()))
+  up_last = (up.costs[track.up.end()], zigzag_length(up.trail(), down.trail()))
+  if down_last <= up_last {
     proof zigzag_costs_its_last_turn(track, down, up)
     track.zigzag(down.trail(), up.trail())
   } else {
     proof zigzag_costs_its_last_turn(track, up, down)
     track.zigzag(up.trail(), down.trail())
   }
+}
+
+// The distance out to each turn and back, and then out to the end of the finishing side. That can
+// be too far for an Int, if the trails have been to that end already.
+fn zigzag_length(last_turn: Trail, finish: Trail) -> i128 {
+  var near = last_turn, far = finish, place = near.side.end(), length = i128(far.side.length())
+  while place > 0 {
+    length += 2 * i128(near.side.places[place].distance)
+    (near, far, place) = (far, near, near.previous[place])
+  }
+
+  length
 }
 
 // Setting out from the start counts as a turn at place 0, which costs nothing.

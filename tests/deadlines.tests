@@ -124,3 +124,9 @@ test "it agrees with the textbook method on tight deadlines" {
 
   expect most_turns >= 10 and refusals >= 20
 }
+
+test "a weight doesn't break a tie" {
+  plan = meet_deadlines([Stop { position: -5 }, Stop { position: 5, weight: 1000 }], 0)
+  expect plan.route == plan.sweep and plan.route.order() == [0, 1]
+  expect plan.route.distance == 15 and plan.route.waiting == 15005
+}

@@ -11,8 +11,23 @@ test "least waiting is exact with the largest distances and weights" (samples: L
   stretch = largest_stretch(stops)
   load = Int.max_value() / max(stops.sum(stop => stop.weight), 1)
   large = stops.map(stop => Stop { position: stop.position * stretch, weight: stop.weight * load })
-  expect least_waiting(large, 0).route.waiting
-    == i128(model.least_waiting_by_stretches(stops, 0)) * stretch * load
+  route = least_waiting(large, 0).route
+  (waiting, distance) = model.best_score_by_stretches(stops, 0)
+  expect route.waiting == i128(waiting) * stretch * load and route.distance == distance * stretch
+}
+
+test "a tie goes to the shorter order when the round trips only just fit" {
+  way = each(-1, 1)
+  far = Int.max_value() / 2 - 12
+  stops = [
+    Stop { position: -way },
+    Stop { position: 5 * way },
+    Stop { position: 6 * way, weight: 0 },
+    Stop { position: -far * way, weight: 0 },
+  ]
+
+  route = least_waiting(stops, 0).route
+  expect route.order() == [0, 1, 2, 3] and route.waiting == 8 and route.distance == far + 14
 }
 
 test "deadlines are exact with the largest distances" (samples: List<Sample>) {

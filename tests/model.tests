@@ -49,43 +49,51 @@ pub fn expect_truthful(route: Route, stops: [Stop], start: Int) {
   }
 }
 
+// A route's waiting and then its distance. Of two scores, the lower is the better.
+pub type Score = (Int, Int)
+
 // Tries every order, including those that pass a stop and come back for it.
-pub fn least_waiting_of_any_order(stops: [Stop], position: Int, time: Int = 0) -> Int {
-  totals = List.filled_by(stops.size, next => {
+pub fn best_score_of_any_order(stops: [Stop], position: Int, time: Int = 0) -> Score {
+  scores = List.filled_by(stops.size, next => {
     stop = stops[next]
     arrival = time + (stop.position - position).abs()
     rest = stops[..next] + stops[next + 1..]
-    stop.weight * arrival + least_waiting_of_any_order(rest, stop.position, arrival)
+    (waiting, distance) = best_score_of_any_order(rest, stop.position, arrival)
+    (stop.weight * arrival + waiting, distance)
   })
 
-  totals.min() else 0
+  scores.min() else (0, time)
 }
 
 // The textbook method, which grows the visited stretch one stop at a time in every possible way.
-// The best totals so far are kept by the stretch's lowest stop, for ending at its low or high end.
-pub fn least_waiting_by_stretches(stops: [Stop], start: Int) -> Int {
+// The best scores so far are kept by the stretch's lowest stop, for ending at its low or high end.
+pub fn best_score_by_stretches(stops: [Stop], start: Int) -> Score {
   line = (stops + [Stop { position: start, weight: 0 }]).sorted_by(stop => stop.position)
-  var totals = line.map(stop => if stop.position == start { [0, 0] } else { [unreached; 2] })
+  var scores = line.map(stop => [(if stop.position == start { 0 } else { unreached }, 0); 2])
   for width in 1..line.size {
-    totals = List.filled_by(line.size - width, low => {
+    scores = List.filled_by(line.size - width, low => {
       high = low + width
       ends = [line[low].position, line[high].position]
       outside = line[..low].sum(stop => stop.weight) + line[high + 1..].sum(stop => stop.weight)
       weights = [outside + line[low].weight, outside + line[high].weight]
       [
         min(
-          totals[low + 1][0] + (line[low + 1].position - ends[0]) * weights[0],
-          totals[low + 1][1] + (ends[1] - ends[0]) * weights[0],
+          moved(scores[low + 1][0], line[low + 1].position - ends[0], weights[0]),
+          moved(scores[low + 1][1], ends[1] - ends[0], weights[0]),
         ),
         min(
-          totals[low][0] + (ends[1] - ends[0]) * weights[1],
-          totals[low][1] + (ends[1] - line[high - 1].position) * weights[1],
+          moved(scores[low][0], ends[1] - ends[0], weights[1]),
+          moved(scores[low][1], ends[1] - line[high - 1].position, weights[1]),
         ),
       ]
     })
   }
 
-  min(totals[0][0], totals[0][1])
+  min(scores[0][0], scores[0][1])
+}
+
+fn moved(score: Score, distance: Int, weight_waiting: Int) -> Score {
+  (score.0 + distance * weight_waiting, score.1 + distance)
 }
 
 // Tries every order, and returns none if they're all late somewhere.

@@ -1,6 +1,6 @@
-import linestops { Stop, least_waiting, sweep }
+import linestops { Route, Stop, least_waiting, sweep }
 import random
-import ./model { Near, Sample, at, expect_truthful, stops_of }
+import ./model { Near, Sample, Score, at, expect_truthful, stops_of }
 
 test "it turns back for heavy stops, and leaves light ones for later" {
   stops = [
@@ -28,9 +28,71 @@ test "it lists the deadlines that it misses" {
   expect least_waiting(stops, 0).route.late().map(visit => visit.index) == [0]
 }
 
-test "no order waits less" (samples: List<Sample>, start: Near) {
+fn weighed(stops: [(Int, Int)]) -> List<Stop> {
+  stops.map(((position, weight)) => Stop { position, weight })
+}
+
+fn arrivals(route: Route) -> List<Int> { route.visits.map(visit => visit.arrival) }
+
+test "stops that are in no hurry are served the shorter way round" {
+  plan = least_waiting(weighed([(-1, 1), (5, 1), (6, 0), (-1000, 0)]), 0)
+  expect plan.route.order() == [0, 1, 2, 3]
+  expect arrivals(plan.route) == [1, 7, 8, 1014] and plan.route.turns == [-1, 6]
+  expect plan.route.distance == 1014 and plan.route.waiting == 8
+  expect plan.waiting_saved() == 10 and plan.extra_distance() == 2
+}
+
+test "no saving in distance is worth more waiting" {
+  route = least_waiting(weighed([(-1, 1), (5, 1), (6, 0), (-1000, 1)]), 0).route
+  expect route.order() == [0, 1, 3, 2]
+  expect arrivals(route) == [1, 7, 1012, 2018] and route.turns == [-1, 5, -1000]
+  expect route.distance == 2018 and route.waiting == 1020
+}
+
+test "a tie goes to the shorter order when no weight is 0" {
+  plan = least_waiting(weighed([(-3, 2), (1, 3), (3, 1)]), 0)
+  expect plan.route.order() == [1, 2, 0]
+  expect arrivals(plan.route) == [1, 3, 9] and plan.route.turns == [3]
+  expect plan.route.distance == 9 and plan.route.waiting == 24
+  expect plan.sweep.order() == [0, 1, 2] and plan.sweep.waiting == 36
+}
+
+test "a tie goes to the shorter order even if it turns more often" {
+  route = least_waiting(at([-20, -10, -2, 7]), 0).route
+  expect route.order() == [2, 3, 1, 0]
+  expect arrivals(route) == [2, 11, 28, 38] and route.turns == [-2, 7]
+  expect route.distance == 38 and route.waiting == 79
+}
+
+test "a tie goes to the shorter order with stops at the start and at one position" {
+  route = least_waiting(weighed([(86, 0), (117, 1), (100, 3), (120, 0), (117, 1)]), 100).route
+  expect route.order() == [2, 1, 4, 3, 0]
+  expect arrivals(route) == [0, 17, 17, 20, 54] and route.turns == [120]
+  expect route.distance == 54 and route.waiting == 34
+}
+
+test "a tie goes to the shorter order with huge distances and weights" {
+  (far, heavy) = (10.pow(17), 10.pow(18))
+  route =
+    least_waiting(weighed([(-3 * far, 2 * heavy), (far, 3 * heavy), (3 * far, heavy)]), 0).route
+  expect route.order() == [1, 2, 0]
+  expect route.distance == 9 * far and route.waiting == i128(24) * far * heavy
+}
+
+test "a deadline doesn't break a tie" {
+  plan = least_waiting([Stop { position: -1 }, Stop { position: 1, deadline: 1 }], 0)
+  expect plan.route == plan.sweep
+  expect plan.route.order() == [0, 1] and arrivals(plan.route) == [1, 3]
+  expect plan.route.late().map(visit => visit.index) == [1]
+}
+
+fn expect_score(route: Route, score: Score) {
+  expect route.waiting == score.0 and route.distance == score.1
+}
+
+test "no order waits less, or as little and is shorter" (samples: List<Sample>, start: Near) {
   stops = stops_of(samples.first_items(6))
-  expect least_waiting(stops, start).route.waiting == model.least_waiting_of_any_order(stops, start)
+  expect_score(least_waiting(stops, start).route, model.best_score_of_any_order(stops, start))
 }
 
 test "it's truthful, and only leaves the sweep for a gain" (samples: List<Sample>, start: Near) {
@@ -55,12 +117,28 @@ test "it agrees with the textbook method on routes with many turns" {
     })
 
     route = least_waiting(stops, 0).route
-    expect route.waiting == model.least_waiting_by_stretches(stops, 0)
+    expect_score(route, model.best_score_by_stretches(stops, 0))
     expect_truthful(route, stops, 0)
     most_turns = max(most_turns, route.turns.size)
   }
 
   expect most_turns >= 6
+}
+
+// Ties are common if the weights are small, and many are 0.
+test "it agrees with the textbook method on routes with many ties" {
+  var rng = random.new(11)
+  for _ in 0..5000 {
+    stops = List.filled_by(2 + rng.below(10), _ => {
+      scale = rng.below(4)
+      Stop {
+        position: (rng.below(2) * 2 - 1) * (1 + rng.below(3.pow(scale))),
+        weight: rng.below(2 << (3 - scale)),
+      }
+    })
+
+    expect_score(least_waiting(stops, 0).route, model.best_score_by_stretches(stops, 0))
+  }
 }
 
 test "the largest distances and weights give an exact total" {
