@@ -30,9 +30,10 @@ pub fn Envelope.new() -> Envelope {
   Envelope { pieces: [], added: proof_only([]) }
 }
 
-// Lines have to be added in order of falling slope. It takes constant time on average.
+// Lines have to be added in order of falling slope and rising id. It takes constant time on
+// average.
 pub fn Envelope.add(edit self, line: Line) {
-  proved require every earlier in @added { earlier.slope >= line.slope }
+  proved require every earlier in @added { earlier.slope >= line.slope and earlier.id < line.id }
   claim @added == old @added + [line]
 
   spec earlier = @added
@@ -84,8 +85,9 @@ pub fn Envelope.lowest_at(self, x: Int) -> Line {
 
 pub spec fn height(line: Line, x: Int) -> Int { line.intercept + line.slope * x }
 
+// No line is lower, and no earlier one is as low.
 pub spec fn is_lowest(line: Line, lines: [Line], x: Int) -> Bool {
-  every other in lines { height(line, x) <= height(other, x) }
+  every other in lines { (height(line, x), line.id) <= (height(other, x), other.id) }
 }
 
 spec fn is_strictly_lowest(line: Line, lines: [Line], x: Int) -> Bool {

@@ -21,7 +21,7 @@ import ./proofs/runs
 import ./proofs/turns { grows_outward }
 import ./rules { gap, position_after, stops_in, total_waiting, total_weight }
 import ./stop { Entry, Stop }
-import ./track { Side, Track, Trail, are_linked, has_ties_in_order, path, whole_path }
+import ./track { Side, Track, Trail, are_linked, go_together, has_ties_in_order, path, whole_path }
 
 // The search on one side. It settles the places in order, going outward.
 type Search {
@@ -102,8 +102,18 @@ pub fn least_waiting_order(track: Track) -> List<Entry> {
 // The distance out to each turn and back, and then out to the end of the finishing side. That can
 // be too far for an Int, if the trails have been to that end already.
 fn zigzag_length(last_turn: Trail, finish: Trail) -> i128 {
+  proved require go_together(last_turn, finish)
+    and last_turn.previous.size == last_turn.side.places.size
+  claim result == back_at(last_turn, finish, last_turn.side.end()) + finish.side.length()
+
   var near = last_turn, far = finish, place = near.side.end(), length = i128(far.side.length())
   while place > 0 {
+    invariant go_together(near, far) and 0 <= place < near.previous.size
+    invariant length + back_at(near, far, place)
+      == back_at(last_turn, finish, last_turn.side.end()) + finish.side.length()
+    invariant 0 <= length <= ((1 << 58) - place - near.previous[place]) * (1 << 64)
+    decreases place + near.previous[place]
+
     length += 2 * i128(near.side.places[place].distance)
     (near, far, place) = (far, near, near.previous[place])
   }

@@ -20,7 +20,8 @@ spec fn Search.has_best_offer(self, other: Search, offer: Offer) -> Bool {
   not @is_done()
     and offer.previous < other.costs.size
     and offer.cost == @via(other, offer.previous, @costs.size)
-    and every turn in 0..other.costs.size { offer.cost <= @via(other, turn, @costs.size) }
+    and (every turn in 0..other.costs.size { offer.cost <= @via(other, turn, @costs.size) })
+    and every turn in 0..offer.previous { offer.cost < @via(other, turn, @costs.size) }
 }
 
 spec fn Search.follows_from(self, before: Search, offer: Offer) -> Bool {
@@ -31,12 +32,16 @@ spec fn Search.follows_from(self, before: Search, offer: Offer) -> Bool {
     and @accepted(before.costs.size) == offer.cost
 }
 
-// Each settled place costs what its trail does, and no other turn before it would cost less.
+// Each settled place costs what its trail does, and no other turn before it would cost less. A
+// nearer one would cost more.
 spec fn Search.is_least_after(self, other: Search) -> Bool {
   are_linked(@previous, other.previous)
     and (every place in 0..@costs.size { @accepted(place) == @via(other, @previous[place], place) })
-    and every place in 0..@costs.size {
+    and (every place in 0..@costs.size {
       every turn in 0..other.costs.size { @accepted(place) <= @via(other, turn, place) }
+    })
+    and every place in 0..@costs.size {
+      every turn in 0..@previous[place] { @accepted(place) < @via(other, turn, place) }
     }
 }
 
@@ -84,6 +89,15 @@ spec fn are_finished(near: Search, far: Search) -> Bool {
 
 spec fn least_cost(near: Search, far: Search) -> Int {
   min(near.costs[near.costs.size - 1], far.costs[far.costs.size - 1])
+}
+
+// When the traveler is back at the start, after following the trails to a turn at this place.
+spec fn back_at(near: Trail, far: Trail, place: Int) -> Int {
+  require go_together(near, far) and 0 <= place < near.previous.size
+  decreases place + near.previous[place]
+
+  if place == 0 { return 0 }
+  back_at(far, near, near.previous[place]) + 2 * near.side.places[place].distance
 }
 
 // A turn costs no more than the one before it, plus its distance times the weight that's waiting.
