@@ -86,6 +86,15 @@ pub fn least_waiting(stops: [Stop], start: Int) -> Plan fails TooLarge {
     }
   }
 
+  // No order that waits as little is shorter.
+  claim every order: List<Stop> {
+    if succeeds
+        and is_permutation(order, stops)
+        and total_waiting(start, order) <= result.route.waiting {
+      result.route.distance <= duration(start, order)
+    }
+  }
+
   // The sweep is only given up for a gain.
   claim if succeeds { result.waiting_saved() > 0 or result.route == result.sweep }
 

@@ -19,7 +19,7 @@ import ./proofs/orders {
 }
 import ./proofs/runs
 import ./proofs/turns { grows_outward }
-import ./rules { gap, position_after, stops_in, total_waiting, total_weight }
+import ./rules { duration, gap, position_after, stops_in, total_waiting, total_weight }
 import ./stop { Entry, Stop }
 import ./track { Side, Track, Trail, are_linked, go_together, has_ties_in_order, path, whole_path }
 
@@ -52,7 +52,8 @@ pub fn least_waiting_order(track: Track) -> List<Entry> {
   claim has_ties_in_order(result)
   claim every order: List<Stop> {
     if is_permutation(order, track.stops) {
-      total_waiting(track.start, stops_in(result)) <= total_waiting(track.start, order)
+      (total_waiting(track.start, stops_in(result)), duration(track.start, stops_in(result)))
+        <= (total_waiting(track.start, order), duration(track.start, order))
     }
   }
 
@@ -80,11 +81,11 @@ pub fn least_waiting_order(track: Track) -> List<Entry> {
 
   prove every order: List<Stop> {
     if is_permutation(order, track.stops) {
-      total_waiting(track.start, order)
-        >= direct_waiting(track.start, track.stops) + 2 * least_cost(down, up)
+      spec added = total_waiting(track.start, order) - direct_waiting(track.start, track.stops)
+      (added, duration(track.start, order)) >= best_score(down, up)
     }
   } by {
-    no_order_costs_less(track, down, up, order)
+    no_order_scores_less(track, down, up, order)
   }
 
   // After a turn at one end, all that's left is the run to the other, which delays nobody.

@@ -87,10 +87,6 @@ spec fn are_finished(near: Search, far: Search) -> Bool {
   near.is_done() and far.is_done() and near.is_least_after(far) and far.is_least_after(near)
 }
 
-spec fn least_cost(near: Search, far: Search) -> Int {
-  min(near.costs[near.costs.size - 1], far.costs[far.costs.size - 1])
-}
-
 // When the traveler is back at the start, after following the trails to a turn at this place.
 spec fn back_at(near: Trail, far: Trail, place: Int) -> Int {
   require go_together(near, far) and 0 <= place < near.previous.size
@@ -100,18 +96,74 @@ spec fn back_at(near: Trail, far: Trail, place: Int) -> Int {
   back_at(far, near, near.previous[place]) + 2 * near.side.places[place].distance
 }
 
+spec fn Search.back_from(self, other: Search, place: Int) -> Int {
+  require are_finished(self, other) and 0 <= place < @costs.size
+
+  back_at(@trail(), other.trail(), place)
+}
+
+// The waiting that a route's turns add, and then its distance, if the last turn is at the end of
+// the near side.
+spec fn score(near: Search, far: Search) -> (Int, Int) {
+  require are_finished(near, far)
+
+  end = near.costs.size - 1
+  (2 * near.costs[end], near.back_from(far, end) + far.side.length())
+}
+
+spec fn best_score(near: Search, far: Search) -> (Int, Int) {
+  require are_finished(near, far)
+
+  if score(near, far) <= score(far, near) { score(near, far) } else { score(far, near) }
+}
+
+// A turn farther out never follows a nearer turn. That one leaves more weight waiting, so it only
+// loses by a longer way out.
+proof fn previous_moves_outward(near: Search, far: Search, inner: Int, outer: Int) {
+  require are_finished(near, far), 0 <= inner <= outer < near.costs.size
+  claim near.previous[inner] <= near.previous[outer]
+
+  (first, second) = (near.previous[inner], near.previous[outer])
+  if second < first {
+    track.weight_splits(far.side, second, first)
+    prove near.via(far, first, inner) < near.via(far, second, inner)
+    prove near.via(far, second, outer) <= near.via(far, first, outer)
+    prove near.side.places[inner].distance <= near.side.places[outer].distance
+  }
+}
+
+// So a trail to a turn farther out is never shorter.
+proof fn farther_is_back_later(near: Search, far: Search, inner: Int, outer: Int) {
+  require are_finished(near, far), 0 <= inner <= outer < near.costs.size
+  decreases outer + near.previous[outer]
+  claim near.back_from(far, inner) <= near.back_from(far, outer)
+
+  if outer == 0 { return }
+  previous_moves_outward(near, far, inner, outer)
+  farther_is_back_later(far, near, near.previous[inner], near.previous[outer])
+}
+
 // A turn costs no more than the one before it, plus its distance times the weight that's waiting.
+// If it costs just that, its trail is no longer than the way by that turn.
 proof fn cost_is_at_most(near: Search, place: Int, far: Search, turn: Int) {
   require are_finished(near, far), 0 <= place < near.costs.size, 0 <= turn < far.costs.size
-  claim near.costs[place]
-    <= far.costs[turn] + near.side.places[place].distance * (near.beyond[place] + far.beyond[turn])
+
+  spec distance = near.side.places[place].distance
+  spec cost = far.costs[turn] + distance * (near.beyond[place] + far.beyond[turn])
+  claim (near.costs[place], near.back_from(far, place))
+    <= (cost, far.back_from(near, turn) + 2 * distance)
 
   prove near.accepted(place) <= near.via(far, turn, place)
+  if turn < near.previous[place] {
+    prove near.accepted(place) < near.via(far, turn, place)
+  } else {
+    farther_is_back_later(far, near, near.previous[place], turn)
+  }
 }
 
 // Follows any order from `done` stops on. So far it has reached `turn` on the far side, and since
 // then `place` on the near one. It has paid at least for that turn, and for any way that it has
-// come back from that place.
+// come back from that place. If it has paid no more, it hasn't got there sooner than the trails.
 proof fn rest_costs_enough(
   order: [Stop],
   done: Int,
@@ -130,14 +182,18 @@ proof fn rest_costs_enough(
   spec outside = near.beyond[place] + far.beyond[turn]
   spec come_back = 2 * (distance - max(near.side.out(position), 0))
 
-  require added_waiting(start, total, order[..done]) >= 2 * far.costs[turn] + come_back * outside
+  spec back = duration(start, order[..done]) + near.side.out(position)
+
+  require (added_waiting(start, total, order[..done]), back)
+    >= (2 * far.costs[turn] + come_back * outside, far.back_from(near, turn) + 2 * distance)
   decreases order.size - done
 
-  claim added_waiting(start, total, order) >= 2 * least_cost(near, far)
+  claim (added_waiting(start, total, order), duration(start, order)) >= best_score(near, far)
 
   orders.outside_is_waiting(order, done, near.side, place, far.side, turn)
   if done == order.size {
-    cost_is_at_most(near, near.costs.size - 1, far, turn)
+    orders.reaches_the_end(near.side, order, place)
+    orders.reaches_the_end(far.side, order, turn)
     return
   }
 
@@ -166,11 +222,12 @@ proof fn rest_costs_enough(
   }
 }
 
-proof fn no_order_costs_less(track: Track, down: Search, up: Search, order: [Stop]) {
+proof fn no_order_scores_less(track: Track, down: Search, up: Search, order: [Stop]) {
   require down.side == track.down and up.side == track.up and are_finished(down, up)
   require is_permutation(order, track.stops)
-  claim total_waiting(track.start, order)
-    >= direct_waiting(track.start, track.stops) + 2 * least_cost(down, up)
+
+  spec added = total_waiting(track.start, order) - direct_waiting(track.start, track.stops)
+  claim (added, duration(track.start, order)) >= best_score(down, up)
 
   orders.any_order_has_these_sides(track, order)
   rest_costs_enough(order, 0, down, 0, up, 0)
@@ -195,6 +252,7 @@ proof fn path_costs_its_turns(first: [Entry], near: Search, far: Search, place: 
   claim total - total_weight(order) == near.beyond[place] + far.beyond[turn]
   claim added_waiting(start, total, order) + runs.added_by_turning(start, total, order)
     == 2 * near.costs[place]
+  claim runs.back_after(start, order) == near.back_from(far, place)
 
   if place == 0 {
     runs.staying_costs_nothing(start, total, order)
@@ -217,6 +275,7 @@ proof fn zigzag_costs_its_last_turn(track: Track, near: Search, far: Search) {
   spec end = near.costs.size - 1
   claim total_waiting(track.start, order)
     <= direct_waiting(track.start, track.stops) + 2 * near.costs[end]
+  claim duration(track.start, order) <= near.back_from(far, end) + far.side.length()
 
   start = track.start
   total = total_weight(stops_in(track.at_start)) + near.beyond[0] + far.beyond[0]
