@@ -9,7 +9,7 @@
 // line in d, so an Envelope finds the best one. It takes O(n log n) time in all.
 //
 // Of the earlier turns that cost the same, the Envelope gives the nearest. That's also the shortest
-// way, since a turn farther out never follows a nearer one than its neighbor does. So distances
+// way, since moving a turn outward never moves the best turn before it inward. So distances
 // only have to be compared at the end, to choose the side of the last turn.
 part proofs/waiting
 
@@ -110,8 +110,12 @@ fn zigzag_length(last_turn: Trail, finish: Trail) -> i128 {
   var near = last_turn, far = finish, place = near.side.end(), length = i128(far.side.length())
   while place > 0 {
     invariant go_together(near, far) and 0 <= place < near.previous.size
+
+    // What's been added up, and the trail that's left, make the whole length.
     invariant length + back_at(near, far, place)
       == back_at(last_turn, finish, last_turn.side.end()) + finish.side.length()
+
+    // Each turn adds less than 1 << 64, and there are fewer than 1 << 58 of them.
     invariant 0 <= length <= ((1 << 58) - place - near.previous[place]) * (1 << 64)
     decreases place + near.previous[place]
 

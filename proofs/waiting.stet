@@ -154,11 +154,7 @@ proof fn cost_is_at_most(near: Search, place: Int, far: Search, turn: Int) {
     <= (cost, far.back_from(near, turn) + 2 * distance)
 
   prove near.accepted(place) <= near.via(far, turn, place)
-  if turn < near.previous[place] {
-    prove near.accepted(place) < near.via(far, turn, place)
-  } else {
-    farther_is_back_later(far, near, near.previous[place], turn)
-  }
+  if turn >= near.previous[place] { farther_is_back_later(far, near, near.previous[place], turn) }
 }
 
 // Follows any order from `done` stops on. So far it has reached `turn` on the far side, and since
