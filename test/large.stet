@@ -28,6 +28,16 @@ fn main() {
   least = timed("least waiting", () => linestops.least_waiting(scattered, 0).route)
   if least.waiting >= swept.waiting { panic("least waiting didn't beat the sweep") }
 
+  // Only two stops are in a hurry, so it waits the same whichever end it goes to after them.
+  var unhurried: List<Stop> = [Stop { position: -1 }, Stop { position: 5 }]
+  for n in 3..=count {
+    unhurried.push(Stop { position: if n % 2 == 0 { n } else { -2 * n }, weight: 0 })
+  }
+
+  rng.shuffle(edit unhurried)
+  tied = timed("least waiting in a tie", () => linestops.least_waiting(unhurried, 0).route)
+  if tied.waiting != 8 or tied.turns != [-1, count] { panic("the tie didn't go the shorter way") }
+
   // These deadlines force a turn at every stop but the last.
   var zigzag = List<Stop>()
   for n in 1..=count {
