@@ -34,7 +34,7 @@ demo/main.stet is a longer example.
 | Call | Returns |
 |-|-|
 | `sweep(stops, start)` | The Route that goes to the nearer end and then to the other. A third argument, `:down` or `:up`, chooses the way to set out. |
-| `least_waiting(stops, start)` | A Plan with the lowest sum of weight times arrival. It ignores deadlines. |
+| `least_waiting(stops, start)` | A Plan with the lowest sum of weight times arrival, and of such orders a shortest one. It ignores deadlines. |
 | `meet_deadlines(stops, start)` | A Plan that meets every deadline and finishes soonest. It ignores weights, and fails with `Impossible` if no order meets them. |
 
 - A **Stop** has a `position`, a `weight` (1 unless given, and never negative) and an optional
@@ -49,9 +49,10 @@ All numbers are whole, so choose a unit that's small enough, such as millimeters
 at time 0, covers one unit of distance in one unit of time, and stays at the last stop. So give a
 deadline as the distance that could be traveled by then. Arriving at the deadline is on time.
 
-If several orders are equally good and the plain sweep isn't among them, nothing says which is
-returned. So `least_waiting` may turn more often and go farther than another order with the same
-total, above all when some weights are 0.
+For `least_waiting`, waiting comes first: no saving in distance is worth any more waiting. Among the
+orders that wait least, it's distance that counts, and not the number of turns. If several orders
+tie in both waiting and distance, and the plain sweep isn't among them, any of them may be returned.
+The same goes for `meet_deadlines`, if several orders are on time and finish equally soon.
 
 Each call fails with `TooLarge` if the weights, or the round trips from the start to each stop, add up
 to more than an Int holds (about 9.2 × 10^18). Each takes O(n log n) time and O(n) memory: a million
@@ -73,8 +74,8 @@ Of each call:
   nearest first on each side. It turns at most once. If it isn't told, it goes toward the nearer end,
   or down if they're equally far, and then no order is shorter.
 - A Plan's `sweep` is just what `sweep(stops, start)` returns.
-- No order of the stops has a lower weighted total than `least_waiting`'s route. That route is the
-  sweep unless it waits less.
+- No order of the stops has a lower weighted total than `least_waiting`'s route, and no order that
+  waits as little is shorter. That route is the sweep unless it waits less.
 - `meet_deadlines` serves no stop late, and no order that's on time finishes sooner. Its route is the
   sweep if the sweep is on time.
 - It fails with `Impossible` only when no order meets all the deadlines.
