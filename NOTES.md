@@ -12,6 +12,12 @@ None.
 5. Deadlines are declared impossible only when no order meets them all.
 6. The traveler never passes a stop without serving it, and turns only where the route says.
 7. A number that's too large is refused, and never gives a wrong answer.
+8. No order beats the route that `fewest_late` returns: none has fewer late stops, none with as few
+   waits less, and none that ties in both is shorter. So if any order meets every deadline, it does.
+9. `fewest_late` gives up at its limit on effort, and never returns a worse route instead. Raising
+   the limit can turn giving up into a route, and changes nothing else.
+10. `fewest_late` never gives up if the least-waiting route has no late stop. With the default limit,
+    it never gives up on a list with at most 20 different positions.
 
 ## Other rules
 - `least_waiting` ignores deadlines, and `meet_deadlines` ignores weights, even in a tie. From 0, with
@@ -21,3 +27,4 @@ None.
 - A sweep that's told to set out a way where no stop lies goes straight the other way.
 - Stops that share a position are served in the caller's order, and those at the start at time 0.
 - A deadline before time 0 can't be met.
+- `fewest_late` refuses numbers as too large before it spends any effort, so the limit never hides that.
