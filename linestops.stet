@@ -1,8 +1,10 @@
-// Orders stops along one line: by sweeping, by least total waiting, or to meet deadlines.
+// Orders stops along one line: by sweeping, by least total waiting, to meet deadlines, or for
+// deadlines and waiting together.
 
 pub module
 
 import ./deadlines { on_time_order }
+import ./lateness { fewest_late_order }
 import ./proofs/orders { no_order_is_shorter, shortest_distance }
 import ./route
 import ./rules {
@@ -137,6 +139,20 @@ pub fn meet_deadlines(stops: [Stop], start: Int) -> Plan fails TooLarge | Imposs
   plain = line.sweep(line.nearer_end())
   prove if plain.late().is_empty() { order == line.swept(line.nearer_end()) }
   Plan { route: line.follow(order), sweep: plain }
+}
+
+// Finds an order with the fewest late stops, of those the lowest sum of weight times arrival, and
+// of those the least distance.
+pub fn fewest_late(stops: [Stop], start: Int) -> Plan fails TooLarge {
+  line = Track.new(stops, start)
+  plain = line.sweep(line.nearer_end())
+  best = line.follow(fewest_late_order(line))
+  Plan { route: if score(best) < score(plain) { best } else { plain }, sweep: plain }
+}
+
+// Of two routes, `fewest_late` prefers the one with the lower score.
+fn score(route: Route) -> (Int, i128, Int) {
+  (route.visits.count(visit => visit.is_late()), route.waiting, route.distance)
 }
 
 // Both routes are exact. Comparing them never overflows, and the sweep is never the longer one.

@@ -236,6 +236,22 @@ pub fn Track.zigzag(self, last_turn: Trail, finish: Trail) -> List<Entry> {
   @at_start + backward.reversed()
 }
 
+// Returns the order that makes these moves, each to the nearest unserved place in its direction.
+pub fn Track.order_of(self, moves: [Direction]) -> List<Entry> {
+  var order = copy @at_start, low = 0, high = 0
+  for move in moves {
+    if move == :down {
+      order.extend(@down.between(low, low + 1))
+      low += 1
+    } else {
+      order.extend(@up.between(high, high + 1))
+      high += 1
+    }
+  }
+
+  order
+}
+
 // The claims above are written in terms of these definitions.
 
 pub spec fn Side.out(self, position: Int) -> Int { outward(@start, @direction, position) }

@@ -136,7 +136,8 @@ fn Search.new(side: Side) -> Search {
   Search { side, beyond, costs: [0], previous: [0], lines }
 }
 
-fn weights_beyond(side: Side) -> List<Int> {
+// For each place, the weight of the stops that are farther out.
+pub fn weights_beyond(side: Side) -> List<Int> {
   claim result.size == side.places.size
   claim every place, weight in result { weight == side.weight_beyond(place) }
 

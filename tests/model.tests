@@ -136,3 +136,47 @@ pub fn soonest_finish_by_stretches(stops: [Stop], start: Int) -> Int? {
 fn met(stop: Stop, time: Int) -> Int {
   if stop.deadline is some(deadline) and time > deadline { unreached } else { time }
 }
+
+// A route's number of late stops, then its waiting, and then its distance. The lower is the better.
+pub type FullScore = (Int, Int, Int)
+
+fn lateness(stop: Stop, arrival: Int) -> Int {
+  Int(stop.deadline is some(deadline) and arrival > deadline)
+}
+
+// Tries every order, including those that pass a stop and come back for it.
+pub fn best_full_score_of_any_order(stops: [Stop], position: Int, time: Int = 0) -> FullScore {
+  scores = List.filled_by(stops.size, next => {
+    stop = stops[next]
+    arrival = time + (stop.position - position).abs()
+    rest = stops[..next] + stops[next + 1..]
+    (late, waiting, distance) = best_full_score_of_any_order(rest, stop.position, arrival)
+    (lateness(stop, arrival) + late, stop.weight * arrival + waiting, distance)
+  })
+
+  scores.min() else (0, 0, time)
+}
+
+// Grows the visited stretch one stop at a time, and keeps the best score for every time at which it
+// can be finished at either end. So it never has to weigh a quicker route against a better one.
+pub fn best_full_score_by_times(stops: [Stop], start: Int) -> FullScore {
+  line = (stops + [Stop { position: start, weight: 0 }]).sorted_by(stop => stop.position)
+  first = line.count(stop => stop.position <= start) - 1
+  var scores = Map.of_pairs([((first, first, start, 0), (0, 0))])
+  for _ in stops {
+    var longer = Map<(Int, Int, Int, Int), (Int, Int)>()
+    for (low, high, position, time), (late, waiting) in scores {
+      for next in [low - 1, high + 1] {
+        stop = line.get(next) else continue
+        arrival = time + (stop.position - position).abs()
+        key = (min(low, next), max(high, next), stop.position, arrival)
+        score = (late + lateness(stop, arrival), waiting + stop.weight * arrival)
+        longer[key] = min(score, longer.get(key) else score)
+      }
+    }
+
+    scores = longer
+  }
+
+  scores.map((key, score) => (score.0, score.1, key.3)).min() else panic("no route was finished")
+}

@@ -1,0 +1,133 @@
+import linestops { Impossible, Route, Stop, fewest_late, least_waiting, meet_deadlines, sweep }
+import random
+import ./model { FullScore, Near, Sample, expect_truthful, stops_of }
+
+fn stop(position: Int, weight: Int, deadline: Int? = none) -> Stop {
+  Stop { position, weight, deadline }
+}
+
+fn arrivals(route: Route) -> List<Int> { route.visits.map(visit => visit.arrival) }
+
+fn late_stops(route: Route) -> List<Size> { route.late().map(visit => visit.index) }
+
+// The README's example, which has one deadline.
+fn example(deadline: Int) -> List<Stop> {
+  [stop(-20, 1), stop(-2, 10), stop(3, 10), stop(40, 1, deadline)]
+}
+
+fn five_hundred() -> List<Stop> {
+  List.filled_by(500, i => Stop {
+    position: 7919 * i % 100_001,
+    weight: 1 + i % 7,
+    deadline: if i % 4 == 0 { 20_000 + 104_729 * i % 250_001 } else { none },
+  })
+}
+
+test "it's on time, and waits less than the route that only meets the deadlines" {
+  plan = fewest_late(example(50), 0)
+  expect plan.route.order() == [1, 2, 3, 0]
+  expect arrivals(plan.route) == [2, 7, 44, 104] and plan.route.turns == [-2, 40]
+  expect plan.route.distance == 104 and plan.route.waiting == 238 and late_stops(plan.route) == []
+  expect plan.waiting_saved() == 312 and plan.extra_distance() == 24
+
+  least = least_waiting(example(50), 0).route
+  expect least.waiting == 210 and late_stops(least) == [3]
+  expect meet_deadlines(example(50), 0).route.waiting == 990
+}
+
+test "a route that has waited more so far can win by being quicker" {
+  stops = [stop(-11, 1, 22), stop(-8, 9), stop(-1, 5), stop(5, 9), stop(10, 1)]
+  route = fewest_late(stops, 0).route
+  expect route.order() == [3, 2, 1, 0, 4]
+  expect arrivals(route) == [5, 11, 18, 21, 42] and route.turns == [5, -11]
+  expect route.distance == 42 and route.waiting == 325 and late_stops(route) == []
+}
+
+test "a tie in lateness and waiting goes to the shorter order" {
+  stops = [stop(-1, 1), stop(5, 1), stop(6, 0), stop(-1000, 0), stop(2, 0, 2)]
+  route = fewest_late(stops, 0).route
+  expect route.order() == [4, 0, 1, 2, 3]
+  expect arrivals(route) == [2, 5, 11, 12, 1018] and route.turns == [2, -1, 6]
+  expect route.distance == 1018 and route.waiting == 16 and late_stops(route) == []
+}
+
+test "each late stop counts as one, whatever its weight and wherever it is" {
+  stops = [stop(96, 50, 4), stop(106, 0, 6), stop(106, 0, 13), stop(106, 1, 14), stop(100, 1, -1)]
+  plan = fewest_late(stops, 100)
+  expect plan.route.order() == [4, 1, 2, 3, 0]
+  expect arrivals(plan.route) == [0, 6, 6, 6, 16] and plan.route.turns == [106]
+  expect plan.route.distance == 16 and plan.route.waiting == 806
+  expect late_stops(plan.route) == [4, 0]
+  expect plan.sweep.waiting == 214 and plan.sweep.late().size == 3 and plan.waiting_saved() == -592
+  expect meet_deadlines(stops, 100) fails Impossible {}
+}
+
+test "a full tie goes to the sweep" {
+  plan = fewest_late([stop(-1, 1, 2), stop(1, 1, 2)], 0)
+  expect plan.route == plan.sweep and plan.route.order() == [0, 1]
+  expect arrivals(plan.route) == [1, 3] and late_stops(plan.route) == [1]
+}
+
+fn scaled(stops: [Stop], far: Int, heavy: Int) -> List<Stop> {
+  stops.map(small => Stop {
+    position: small.position * far,
+    weight: small.weight * heavy,
+    deadline: small.deadline.map(deadline => deadline * far),
+  })
+}
+
+test "huge numbers give an exact answer, until they're too large" {
+  route = fewest_late(scaled(example(50), 10.pow(16), 4 * 10.pow(17)), 0).route
+  expect route.order() == [1, 2, 3, 0] and route.distance == 104 * 10.pow(16)
+  expect route.waiting == i128(952) * 10.pow(16) * 10.pow(17)
+  expect fewest_late(
+    scaled(example(50), 10.pow(16), 5 * 10.pow(17)),
+    0,
+  ) fails linestops.TooLarge.weights
+}
+
+test "it answers an ordinary list of 500 stops" {
+  route = fewest_late(five_hundred(), 50_000).route
+  expect route.late().size == 28 and route.waiting == 148_755_096 and route.distance == 249_840
+}
+
+fn has_score(route: Route, score: FullScore) -> Bool {
+  route.late().size == score.0 and route.waiting == score.1 and route.distance == score.2
+}
+
+// Expects a truthful route with this score, which is the sweep if the sweep has it too.
+fn expect_best(stops: [Stop], start: Int, score: FullScore) {
+  plan = fewest_late(stops, start)
+  expect has_score(plan.route, score)
+  expect_truthful(plan.route, stops, start)
+  expect plan.sweep == sweep(stops, start)
+  expect plan.route == plan.sweep or not has_score(plan.sweep, score)
+}
+
+test "it agrees with trying every order" (samples: List<Sample>, start: Near) {
+  stops = stops_of(samples.first_items(6))
+  expect_best(stops, start, model.best_full_score_of_any_order(stops, start))
+}
+
+// Weights fall off with distance, so that it pays to turn often, and deadlines pull the other way.
+test "it agrees with keeping a route for every time, on longer lists" {
+  var rng = random.new(3), most_turns = 0, most_late = 0
+  for _ in 0..400 {
+    stops = List.filled_by(4 + rng.below(20), _ => {
+      scale = rng.below(6)
+      distance = rng.below(2 << scale)
+      Stop {
+        position: (rng.below(2) * 2 - 1) * distance,
+        weight: rng.below(4.pow(6 - scale)),
+        deadline: if rng.below(2) == 0 { distance - 1 + rng.below(6 << scale) } else { none },
+      }
+    })
+
+    score = model.best_full_score_by_times(stops, 0)
+    expect_best(stops, 0, score)
+    most_turns = max(most_turns, fewest_late(stops, 0).route.turns.size)
+    most_late = max(most_late, score.0)
+  }
+
+  expect most_turns >= 6 and most_late >= 4
+}
