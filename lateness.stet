@@ -10,6 +10,11 @@ import ./stop { Direction, Entry }
 import ./track { Side, Track }
 import ./waiting { weights_beyond }
 
+// Effort is counted in routes, and stands for memory as well as time. Each route of an earlier
+// round counts as 1, for its place in the History. One of the current round takes about this many
+// times the memory, along with those that are made from it.
+const effort_of_current_route = 25
+
 // A side, with what the search looks up about each of its places.
 type Arm {
   side: read Side,
@@ -30,7 +35,8 @@ data Round {
   stretches: List<Stretch>,
 }
 
-pub fn fewest_late_order(track: Track) -> List<Entry> {
+// Returns none if that would take more effort than the limit.
+pub fn fewest_late_order(track: Track, effort_limit: Int) -> List<Entry>? {
   (down, up) = (Arm.new(track.down), Arm.new(track.up))
 
   // The stops at the start are the same for every route, so they're left out.
@@ -41,8 +47,13 @@ pub fn fewest_late_order(track: Track) -> List<Entry> {
     stretches: [Stretch { at_down: [unmoved], at_up: [] }],
   }
 
-  var history = History()
-  for _ in 0..track.down.end() + track.up.end() { round = round.next(down, up, edit history) }
+  var history = History(), effort_left = effort_limit
+  for _ in 0..track.down.end() + track.up.end() {
+    routes = round.stretches.sum(stretch => stretch.at_down.size + stretch.at_up.size)
+    if routes > effort_left / effort_of_current_route { return none }
+    effort_left -= routes
+    round = round.next(down, up, edit history)
+  }
 
   whole = round.stretches[0]
   finished = whole.at_down + whole.at_up

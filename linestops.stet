@@ -28,6 +28,19 @@ Impossible is Shown {
   fn text(self) -> Text { "no order meets all the deadlines" }
 }
 
+// How much work `fewest_late` may do. It's counted in the partial routes that the search keeps.
+pub type Effort = Int where it >= 0
+
+// This is at most a few seconds' work, in well under a gigabyte.
+pub const default_effort_limit = 50_000_000
+
+// The search reached its limit on effort. That says nothing about whether the deadlines can be met.
+pub data GaveUp { effort_limit: Effort }
+
+GaveUp is Shown {
+  fn text(self) -> Text { "the search gave up at its effort limit of {@effort_limit}" }
+}
+
 // A route, beside the plain sweep of the same stops.
 pub data Plan { route: Route, sweep: Route }
 
@@ -142,11 +155,13 @@ pub fn meet_deadlines(stops: [Stop], start: Int) -> Plan fails TooLarge | Imposs
 }
 
 // Finds an order with the fewest late stops, of those the lowest sum of weight times arrival, and
-// of those the least distance.
-pub fn fewest_late(stops: [Stop], start: Int) -> Plan fails TooLarge {
+// of those the least distance. It gives up if that takes more effort than the limit.
+pub fn fewest_late(stops: [Stop], start: Int, effort_limit: Effort = default_effort_limit) -> Plan
+    fails TooLarge | GaveUp {
   line = Track.new(stops, start)
+  order = fewest_late_order(line, effort_limit) else fail GaveUp { effort_limit }
   plain = line.sweep(line.nearer_end())
-  best = line.follow(fewest_late_order(line))
+  best = line.follow(order)
   Plan { route: if score(best) < score(plain) { best } else { plain }, sweep: plain }
 }
 

@@ -1,4 +1,6 @@
-import linestops { Impossible, Stop, TooLarge, least_waiting, meet_deadlines, sweep }
+import linestops {
+  GaveUp, Impossible, Stop, TooLarge, fewest_late, least_waiting, meet_deadlines, sweep,
+}
 
 const most = Int.max_value()
 
@@ -7,6 +9,7 @@ test "every call says that the distances are too large" {
   expect sweep(stops, 0) fails :distances
   expect least_waiting(stops, 0) fails :distances
   expect meet_deadlines(stops, 0) fails TooLarge.distances
+  expect fewest_late(stops, 0, 0) fails TooLarge.distances
 }
 
 test "every call says that the weights are too large" {
@@ -14,10 +17,12 @@ test "every call says that the weights are too large" {
   expect sweep(stops, 0) fails :weights
   expect least_waiting(stops, 0) fails :weights
   expect meet_deadlines(stops, 0) fails TooLarge.weights
+  expect fewest_late(stops, 0, 0) fails TooLarge.weights
 }
 
 test "each failure's message names its cause" {
   expect "{Impossible {}}" == "no order meets all the deadlines"
+  expect "{GaveUp { effort_limit: 500 }}" == "the search gave up at its effort limit of 500"
   expect "{TooLarge.weights}" == "the stops' weights add up to more than an Int holds"
   expect "{TooLarge.distances}"
     == "the round trips from the start to each stop add up to more than an Int holds"

@@ -1,4 +1,6 @@
-import linestops { Impossible, Route, Stop, fewest_late, least_waiting, meet_deadlines, sweep }
+import linestops {
+  GaveUp, Impossible, Route, Stop, fewest_late, least_waiting, meet_deadlines, sweep,
+}
 import random
 import ./model { FullScore, Near, Sample, expect_truthful, stops_of }
 
@@ -130,4 +132,23 @@ test "it agrees with keeping a route for every time, on longer lists" {
   }
 
   expect most_turns >= 6 and most_late >= 4
+}
+
+test "it gives up on 500 stops at the lowest limit" {
+  expect fewest_late(five_hundred(), 50_000, 0) fails GaveUp { effort_limit: 0 }
+}
+
+test "raising the limit only turns giving up into a route" (samples: List<Sample>, start: Near) {
+  stops = stops_of(samples)
+  unlimited = fewest_late(stops, start, Int.max_value())
+  var has_answered = false
+  for limit in 0..1000 by 20 {
+    plan = fewest_late(stops, start, limit) catch GaveUp(gave_up) {
+      expect not has_answered and gave_up.effort_limit == limit
+      continue
+    }
+
+    expect plan == unlimited
+    has_answered = true
+  }
 }
