@@ -10,7 +10,7 @@ import ./route
 import ./rules {
   duration, is_exact, is_met, is_on_time, is_sweep, nearer_way, numbers_fit, total_waiting,
 }
-import ./stop
+import ./stop { distance_between }
 import ./track { Track }
 import ./waiting { least_waiting_order }
 
@@ -158,11 +158,20 @@ pub fn meet_deadlines(stops: [Stop], start: Int) -> Plan fails TooLarge | Imposs
 // of those the least distance. It gives up if that takes more effort than the limit.
 pub fn fewest_late(stops: [Stop], start: Int, effort_limit: Effort = default_effort_limit) -> Plan
     fails TooLarge | GaveUp {
+  // No order waits less, so only one with fewer late stops could beat this.
+  least = least_waiting(stops, start)
+  if not least.route.visits.any(visit => is_avoidably_late(visit, start)) { return least }
+
+  plain = take least.sweep
   line = Track.new(stops, start)
-  order = fewest_late_order(line, effort_limit) else fail GaveUp { effort_limit }
-  plain = line.sweep(line.nearer_end())
-  best = line.follow(order)
+  best = line.follow(fewest_late_order(line, effort_limit) else fail GaveUp { effort_limit })
   Plan { route: if score(best) < score(plain) { best } else { plain }, sweep: plain }
+}
+
+// The stop is late, but wouldn't have been if the traveler had gone straight to it.
+fn is_avoidably_late(visit: Visit, start: Int) -> Bool {
+  visit.stop.deadline is some(deadline)
+    and distance_between(start, visit.stop.position) <= deadline < visit.arrival
 }
 
 // Of two routes, `fewest_late` prefers the one with the lower score.

@@ -152,3 +152,32 @@ test "raising the limit only turns giving up into a route" (samples: List<Sample
     has_answered = true
   }
 }
+
+test "it takes no effort if the least-waiting route is on time" {
+  route = fewest_late(example(90), 0, 0).route
+  expect route.order() == [1, 2, 0, 3] and arrivals(route) == [2, 7, 30, 90]
+  expect route.waiting == 210
+  expect fewest_late(example(89), 0, 0) fails GaveUp { .. }
+}
+
+test "with no stops, the route is empty" {
+  route = fewest_late([], 0, 0).route
+  expect route == Route { visits: [], turns: [], distance: 0, waiting: 0 }
+}
+
+test "a stop that can never be on time takes no effort, and nobody gives way to it" {
+  route = fewest_late(example(each(39, -1, Int.min_value())), 0, 0).route
+  expect route.order() == [1, 2, 0, 3] and late_stops(route) == [3]
+}
+
+test "the others give way to a stop that can only just be on time" {
+  route = fewest_late(example(40), 0).route
+  expect route.order() == [2, 3, 1, 0] and late_stops(route) == []
+}
+
+test "saving one deadline can make a stop that's late already much later" {
+  stops = [stop(-1, 100, 0), stop(1000, 1, 1000)]
+  expect arrivals(least_waiting(stops, 0).route) == [1, 1002]
+  route = fewest_late(stops, 0).route
+  expect route.order() == [1, 0] and arrivals(route) == [1000, 2001] and late_stops(route) == [0]
+}

@@ -1,5 +1,5 @@
 // Small cases are stretched until they only just fit, and their answers have to stretch with them.
-import linestops { Impossible, Route, Stop, least_waiting, meet_deadlines }
+import linestops { Impossible, Route, Stop, fewest_late, least_waiting, meet_deadlines }
 import ./model { Sample, stops_of }
 
 fn largest_stretch(stops: [Stop]) -> Int {
@@ -47,6 +47,22 @@ test "deadlines are exact with the largest distances" (samples: List<Sample>) {
   }
 }
 
+test "fewest late is exact with the largest distances and weights" (samples: List<Sample>) {
+  stops = stops_of(samples)
+  stretch = largest_stretch(stops)
+  load = Int.max_value() / max(stops.sum(stop => stop.weight), 1)
+  large = stops.map(stop => Stop {
+    position: stop.position * stretch,
+    weight: stop.weight * load,
+    deadline: stop.deadline.map(deadline => deadline.checked_mul(stretch) else Int.max_value()),
+  })
+
+  route = fewest_late(large, 0).route
+  (late, waiting, distance) = model.best_full_score_by_times(stops, 0)
+  expect route.late().size == late
+  expect route.waiting == i128(waiting) * stretch * load and route.distance == distance * stretch
+}
+
 fn expect_moved(moved: Route, route: Route, shift: Int) {
   expect moved.visits.map(visit => (visit.index, visit.arrival))
     == route.visits.map(visit => (visit.index, visit.arrival))
@@ -58,6 +74,7 @@ test "moving the line to either end of the Ints only moves the turns" (samples: 
   start = each(Int.min_value() + 6, Int.max_value() - 6)
   moved = stops.map(stop => Stop { ..stop, position: stop.position + start })
   expect_moved(least_waiting(moved, start).route, least_waiting(stops, 0).route, start)
+  expect_moved(fewest_late(moved, start).route, fewest_late(stops, 0).route, start)
   if model.soonest_finish_by_stretches(stops, 0) is none {
     expect meet_deadlines(moved, start) fails Impossible {}
   } else {
