@@ -32,7 +32,7 @@ Impossible is Shown {
 pub type Effort = Int where it >= 0
 
 // This is at most a few seconds' work, in well under a gigabyte.
-pub const default_effort_limit = 50_000_000
+pub const default_effort_limit = 30_000_000
 
 // The search reached its limit on effort. That says nothing about whether the deadlines can be met.
 pub data GaveUp { effort_limit: Effort }

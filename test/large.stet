@@ -49,4 +49,41 @@ fn main() {
   if on_time.turns.size != count - 1 or not on_time.late().is_empty() {
     panic("the deadlines weren't met by turning at each stop")
   }
+
+  try_fewest_late(scattered, least, edit rng)
+}
+
+fn try_fewest_late(scattered: [Stop], least: Route, edit rng: random.Rng) {
+  // The least-waiting route meets each of these deadlines with no time to spare.
+  var stops = copy scattered
+  for visit in least.visits { stops[visit.index].deadline = visit.arrival }
+  on_time = timed("fewest late, with none late", () => linestops.fewest_late(stops, 0, 0).route)
+  if on_time.waiting != least.waiting { panic("fewest late waited more than it had to") }
+
+  // Each of 20 positions is twice as far out as the one before, and its stops weigh half as much.
+  for edit stop in stops {
+    scale = rng.below(20)
+    stop = Stop {
+      position: if scale % 2 == 0 { 1000 << scale } else { -(1000 << scale) },
+      weight: 1 << (20 - scale),
+      deadline: rng.below(5000 << scale),
+    }
+  }
+
+  crowded = timed("fewest late at 20 positions", () => linestops.fewest_late(stops, 0).route)
+  if crowded.late().size >= linestops.least_waiting(stops, 0).route.late().size {
+    panic("fewest late didn't save any deadline")
+  }
+
+  for index, edit stop in stops {
+    stop = Stop { position: index - count / 2, deadline: rng.below(2 * count) }
+  }
+
+  began = Clock.monotonic()
+  _ = linestops.fewest_late(stops, 0) catch linestops.GaveUp(_) {
+    Console.print("fewest late gave up in {Clock.monotonic() - began}")
+    return
+  }
+
+  panic("a million different positions didn't reach the default limit")
 }

@@ -181,3 +181,17 @@ test "saving one deadline can make a stop that's late already much later" {
   route = fewest_late(stops, 0).route
   expect route.order() == [1, 0] and arrivals(route) == [1000, 2001] and late_stops(route) == [0]
 }
+
+// An ordinary list needs far less than the default limit, however tight its deadlines are.
+test "it answers ordinary lists of 500 stops with a tenth of the default limit" {
+  latest = each(50_000, 200_000, 1_000_000)
+  var rng = random.new(5)
+  stops = List.filled_by(500, i => Stop {
+    position: rng.below(100_001),
+    weight: 1 + rng.below(100),
+    deadline: if i % 4 == 0 { rng.below(latest) } else { none },
+  })
+
+  route = fewest_late(stops, 50_000, linestops.default_effort_limit / 10).route
+  expect route.late().size < least_waiting(stops, 50_000).route.late().size
+}
