@@ -13,6 +13,11 @@ pub data Partial {
 // Goes on to a place, while stops of this weight wait. The deadlines are those of the stops at that
 // place, soonest first.
 pub fn Partial.moved(self, distance: Int, weight: Int, deadlines: [Int]) -> Partial {
+  proved require @can_move(distance, weight, deadlines.size) and deadlines.is_sorted()
+  claim result.id == @id and result.time == @time + distance
+  claim result.late == @late + deadlines.count(deadline => deadline < result.time)
+  claim result.waiting == @waiting + weight * distance
+
   time = @time + distance
   Partial {
     id: @id,
@@ -30,9 +35,19 @@ pub fn Partial.is_as_good_as(self, other: Partial) -> Bool {
 
 // Merges two lists that are each in order of time, and drops a route if another is as good.
 pub fn best_of(first: [Partial], second: [Partial]) -> List<Partial> {
+  claim result.size <= first.size + second.size
+  claim every route in result { first.has(route) or second.has(route) }
+  claim stands_in_for(result, first) and stands_in_for(result, second)
+
   var kept = List<Partial>(), in_first = 0, in_second = 0
   kept.reserve(first.size + second.size)
   while in_first < first.size or in_second < second.size {
+    invariant 0 <= in_first <= first.size and 0 <= in_second <= second.size
+    invariant kept.size <= in_first + in_second
+    invariant every route in kept { first.has(route) or second.has(route) }
+    invariant stands_in_for(kept, first[..in_first]) and stands_in_for(kept, second[..in_second])
+    decreases first.size + second.size - in_first - in_second
+
     is_first = in_second == second.size
       or (in_first < first.size and comes_before(first[in_first], second[in_second]))
     route = if is_first { first[in_first] } else { second[in_second] }
@@ -48,4 +63,20 @@ pub fn best_of(first: [Partial], second: [Partial]) -> List<Partial> {
 
 fn comes_before(route: Partial, other: Partial) -> Bool {
   (route.time, route.late, route.waiting) <= (other.time, other.late, other.waiting)
+}
+
+// The route's numbers still fit after such a move.
+pub spec fn Partial.can_move(self, distance: Int, weight: Int, stops: Int) -> Bool {
+  distance >= 0
+    and weight >= 0
+    and 0 <= @time <= Int.max_value() - distance
+    and @late + stops <= 1 << 56
+    and 0 <= @waiting <= (1 << 126) - weight * distance
+}
+
+// For each of the routes, one that's as good is kept.
+pub spec fn stands_in_for(kept: [Partial], routes: [Partial]) -> Bool {
+  every route in routes {
+    any other in kept { other.is_as_good_as(route) }
+  }
 }

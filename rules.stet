@@ -36,6 +36,12 @@ pub spec fn is_on_time(start: Int, order: [Stop]) -> Bool {
   every at, stop in order { is_met(stop, duration(start, order[..at + 1])) }
 }
 
+// How many of these stops are served after their deadlines.
+pub spec fn late_count(start: Int, order: [Stop]) -> Int {
+  last = order.last() else return 0
+  late_count(start, order[..order.size - 1]) + Int(not is_met(last, duration(start, order)))
+}
+
 pub spec fn total_weight(stops: [Stop]) -> Int { stops.sum(stop => stop.weight) }
 
 pub spec fn stops_in(entries: [Entry]) -> [Stop] { entries.map(entry => entry.stop) }

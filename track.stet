@@ -4,6 +4,7 @@
 // route is then just a series of turns, on one side and the other.
 part proofs/track
 
+import ./proofs/moves { can_make, is_complete, order_after, reached }
 import ./proofs/orders { shortest_distance, stays_within }
 import ./proofs/runs
 import ./proofs/turns { corners_of, grows_outward }
@@ -238,8 +239,15 @@ pub fn Track.zigzag(self, last_turn: Trail, finish: Trail) -> List<Entry> {
 
 // Returns the order that makes these moves, each to the nearest unserved place in its direction.
 pub fn Track.order_of(self, moves: [Direction]) -> List<Entry> {
+  proved require is_complete(self, moves)
+  claim result == order_after(self, moves)
+
   var order = copy @at_start, low = 0, high = 0
-  for move in moves {
+  for done, move in moves {
+    invariant low == reached(moves[..done], :down) and high == reached(moves[..done], :up)
+    invariant can_make(self, moves[..done]) and order == order_after(self, moves[..done])
+
+    prove can_make(self, moves[..done + 1])
     if move == :down {
       order.extend(@down.between(low, low + 1))
       low += 1

@@ -148,7 +148,7 @@ proof fn sorting_keeps_ties_in_order(sorted: [Entry], unsorted: [Entry], start: 
 }
 
 // No stop of a run shares a position with one that was served before the run.
-proof fn run_has_ties_in_order(before: [Entry], side: Side, from: Int, to: Int) {
+pub proof fn run_has_ties_in_order(before: [Entry], side: Side, from: Int, to: Int) {
   require 0 <= from <= to < side.places.size
   require has_ties_in_order(before), stays_within(stops_in(before), side, from)
   claim has_ties_in_order(before + side.run(from, to))
