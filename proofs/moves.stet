@@ -9,6 +9,9 @@ import ./orders { stays_within }
 import ./runs
 import ./turns { grows_outward }
 
+// This lets a claim be about every series of moves, however long.
+pub spec data Moves { list: List<Direction> }
+
 // The farthest place that the moves have reached in one direction.
 pub spec fn reached(moves: [Direction], direction: Direction) -> Int {
   moves.count(move => move == direction)
