@@ -4,10 +4,20 @@
 // longer in each round, and groups them by the stretch that they've served and the end that they
 // stand at. The other two searches keep one route of such a group. This one has to keep each that
 // no other beats in both time and score, and there can be exponentially many.
+part proofs/lateness
+
 import ./history { History }
-import ./partial { Partial, best_of }
-import ./stop { Direction, Entry }
-import ./track { Side, Track }
+import ./partial { Partial, best_of, is_ascending, stands_in_for }
+import ./proofs/moves {
+  Moves, Tally, can_make, complete_moves_make_an_order, heading, is_complete,
+  last_move_serves_a_place, late_among, reached, score_of_moves, standing, stops_at, tally,
+  tally_fits, weight_left, weight_left_fits,
+}
+import ./proofs/passing { no_moves_beat, no_order_beats_the_moves }
+import ./proofs/turns { grows_outward }
+import ./rules { full_score, gap, stops_in }
+import ./stop { Direction, Entry, Stop }
+import ./track { Side, Track, distances_fit, has_ties_in_order }
 import ./waiting { weights_beyond }
 
 // Effort is counted in routes, and stands for memory as well as time. Each route of an earlier
@@ -23,6 +33,11 @@ type Arm {
   // The deadlines of the stops there, soonest first.
   deadlines: List<List<Int>>,
 }
+  claim @beyond.size == @side.places.size and @deadlines.size == @side.places.size
+  claim every place, weight in @beyond { weight == @side.weight_beyond(place) }
+  claim every place in 1..@deadlines.size {
+    are_deadlines_of(@deadlines[place], stops_at(@side, place))
+  }
 
 // The routes that have served just one stretch, by the end that they stand at, in order of time.
 data Stretch { at_down: List<Partial>, at_up: List<Partial> }
@@ -37,6 +52,17 @@ data Round {
 
 // Returns none if that would take more effort than the limit.
 pub fn fewest_late_order(track: Track, effort_limit: Int) -> List<Entry>? {
+  claim if result is some(order) { is_permutation(order, track.entries()) }
+  claim if result is some(order) {
+    grows_outward(track.start, stops_in(order)) and has_ties_in_order(order)
+  }
+
+  claim every other: List<Stop> {
+    if result is some(order) and is_permutation(other, track.stops) {
+      full_score(track.start, stops_in(order)) <= full_score(track.start, other)
+    }
+  }
+
   (down, up) = (Arm.new(track.down), Arm.new(track.up))
 
   // The stops at the start are the same for every route, so they're left out.
@@ -48,46 +74,105 @@ pub fn fewest_late_order(track: Track, effort_limit: Int) -> List<Entry>? {
   }
 
   var history = History(), effort_left = effort_limit
-  for _ in 0..track.down.end() + track.up.end() {
+  proof unmoved_is_best(track, history, unmoved)
+  proof none_lead_to(track, history, Spot { heading: :up, place: 0, turn: 0 })
+  for moves in 0..track.down.end() + track.up.end() {
+    invariant round.moves == moves and round.is_best(track, history)
+    invariant route_count(round.stretches) <= 1 << 62
+
     routes = round.stretches.sum(stretch => stretch.at_down.size + stretch.at_up.size)
     if routes > effort_left / effort_of_current_route { return none }
     effort_left -= routes
-    round = round.next(down, up, edit history)
+    round = round.next(proof_only(track), down, up, edit history)
   }
 
   whole = round.stretches[0]
+  proof some_route_finishes(whole, track, history)
   finished = whole.at_down + whole.at_up
   best = finished.min_by(route => (route.late, route.waiting, route.time))
     else panic("some route always gets to the end")
-  track.order_of(history.moves_of(best.id))
+  proof best_is_unbeaten(whole, track, history, best)
+  best_moves = history.moves_of(best.id)
+  proof complete_moves_make_an_order(track, best_moves)
+  prove every other: List<Stop> {
+    if is_permutation(other, track.stops) {
+      score_of_moves(track, best_moves) <= full_score(track.start, other)
+    }
+  } by {
+    no_order_beats_the_moves(track, other, score_of_moves(track, best_moves))
+  }
+
+  track.order_of(best_moves)
 }
 
 fn Arm.new(side: Side) -> Arm {
-  deadlines = List.filled_by(side.places.size, place => {
-    if place == 0 { return List<Int>() }
-    side.between(place - 1, place).filter_map(entry => entry.stop.deadline).sorted()
-  })
+  claim result.side == side
+
+  var deadlines: List<List<Int>> = [[]]
+  for place in 1..side.places.size {
+    invariant deadlines.size == place
+    invariant every done in 1..place { are_deadlines_of(deadlines[done], stops_at(side, done)) }
+
+    deadlines.push(deadlines_of(side.between(place - 1, place)))
+  }
 
   Arm { side, beyond: weights_beyond(side), deadlines }
 }
 
-fn Round.next(self, down: Arm, up: Arm, edit history: History) -> Round {
+fn deadlines_of(entries: [Entry]) -> List<Int> {
+  claim are_deadlines_of(result, stops_in(entries))
+
+  var deadlines = entries.filter_map(entry => entry.stop.deadline)
+  prove deadlines == stops_in(entries).filter_map(stop => stop.deadline)
+  deadlines.sort()
+  deadlines
+}
+
+fn Round.next(self, track: ProofOnly<Track>, down: Arm, up: Arm, edit history: History) -> Round {
+  proved require down.side == track.down and up.side == track.up
+  proved require @is_best(track, history) and @moves < track.down.end() + track.up.end()
+  claim result.moves == @moves + 1 and result.is_best(track, history)
+  claim route_count(result.stretches) <= 2 * route_count(@stretches)
+
   moves = @moves + 1
   fewest_down = max(moves - up.side.end(), 0)
   var stretches = List<Stretch>()
   for low in fewest_down..min(moves, down.side.end()) + 1 {
+    invariant stretches.size == low - fewest_down
+    invariant are_best(@stretches, track, history, @moves, @fewest_down)
+    invariant are_best(stretches, track, history, moves, fewest_down)
+
+    // Each route is taken down once, and up once.
+    invariant route_count(stretches)
+      <= route_count(@stretches[..max(low - 1 - @fewest_down, 0)])
+        + route_count(@stretches[..min(low - @fewest_down, @stretches.size)])
+
     high = moves - low
     var stretch = Stretch { at_down: [], at_up: [] }
+    spec before = history
+    spec down_end = Spot { heading: :down, place: low, turn: high }
+    spec up_end = Spot { heading: :up, place: high, turn: low }
     if low > 0 {
       from = @stretches[low - 1 - @fewest_down]
-      stretch.at_down = down.go_on(low - 1, from.at_down, up, high, from.at_up, edit history)
+      prove from.is_best(track, history, low - 1, high)
+      stretch.at_down = down.go_on(track, low - 1, from.at_down, up, high, from.at_up, edit history)
+    } else {
+      proof none_lead_to(track, history, down_end)
     }
 
+    spec between = history
+    proof history_keeps_stretches(@stretches, track, before, history, @moves, @fewest_down)
     if high > 0 {
       from = @stretches[low - @fewest_down]
-      stretch.at_up = up.go_on(high - 1, from.at_up, down, low, from.at_down, edit history)
+      prove from.is_best(track, history, low, high - 1)
+      stretch.at_up = up.go_on(track, high - 1, from.at_up, down, low, from.at_down, edit history)
+    } else {
+      proof none_lead_to(track, history, up_end)
     }
 
+    proof history_keeps_routes(stretch.at_down, track, between, history, down_end)
+    proof history_keeps_stretches(@stretches, track, before, history, @moves, @fewest_down)
+    proof history_keeps_stretches(stretches, track, before, history, moves, fewest_down)
     stretches.push(stretch)
   }
 
@@ -98,6 +183,7 @@ fn Round.next(self, down: Arm, up: Arm, edit history: History) -> Round {
 // go straight on. Those `there` stand at `turn` on the other side, and turn around.
 fn Arm.go_on(
   self,
+  track: ProofOnly<Track>,
   place: Size,
   here: [Partial],
   other: Arm,
@@ -105,15 +191,65 @@ fn Arm.go_on(
   there: [Partial],
   edit history: History,
 ) -> List<Partial> {
+  spec this_end = Spot { heading: @side.direction, place, turn }
+  spec that_end = Spot { heading: other.side.direction, place: turn, turn: place }
+  spec to = Spot { heading: @side.direction, place: place + 1, turn }
+
+  proved require track.has_sides(@side, other.side)
+  proved require place < @side.end() and turn <= other.side.end()
+  proved require are_best_at(here, track, history, this_end)
+  proved require are_best_at(there, track, history, that_end)
+  claim are_best_at(result, track, history, to) and result.size <= here.size + there.size
+  claim (old history).routes.is_prefix_of(history.routes)
+
+  proof distances_fit(@side)
+  proof distances_fit(other.side)
+  proof weight_left_fits(
+    track,
+    if @side.direction == :down { place } else { turn },
+    if @side.direction == :down { turn } else { place },
+  )
   weight = @beyond[place] + other.beyond[turn]
   deadlines = @deadlines[place + 1]
   onward = @side.places[place + 1].distance - @side.places[place].distance
   across = @side.places[place + 1].distance + other.side.places[turn].distance
-  var routes = best_of(
-    here.map(route => route.moved(onward, weight, deadlines)),
-    there.map(route => route.moved(across, weight, deadlines)),
+
+  spec straight = Hop { from: this_end, to, distance: onward, weight, deadlines }
+  spec turning = Hop { from: that_end, to, distance: across, weight, deadlines }
+  prove straight.is_on(track) and turning.is_on(track)
+  proof real_routes_can_hop(here, track, history, straight)
+  proof real_routes_can_hop(there, track, history, turning)
+  gone_on = here.map(route => route.moved(onward, weight, deadlines))
+  turned = there.map(route => route.moved(across, weight, deadlines))
+  prove have_hopped(gone_on, here, straight) and have_hopped(turned, there, turning)
+  var routes = best_of(gone_on, turned)
+  proof hopping_keeps_real(gone_on, here, track, history, straight)
+  proof hopping_keeps_real(turned, there, track, history, turning)
+  proof merging_misses_nothing(
+    routes, track, history, here, straight, gone_on, there, turning, turned,
   )
 
-  for edit route in routes { route.id = history.add(route.id, @side.direction) }
+  spec kept = routes
+  prove are_real_after_move(kept, track, history, to)
+  record_move(edit routes, @side.direction, edit history)
+  proof renumbering_misses_nothing(routes, kept, track, to)
+  prove are_real(routes, track, history, to)
   routes
+}
+
+// Gives each route a new number, for the move that it has just made.
+fn record_move(edit routes: List<Partial>, move: Direction, edit history: History) {
+  proved require every route in routes { route.id < history.routes.size }
+  claim (old history).routes.is_prefix_of(history.routes) and routes.size == old routes.size
+  claim every at, route in routes { follows(route, history, (old routes)[at], old history, move) }
+
+  for at in 0..routes.size {
+    invariant (old history).routes.is_prefix_of(history.routes) and routes.size == old routes.size
+    invariant every later in at..routes.size { routes[later] == (old routes)[later] }
+    invariant every done in 0..at {
+      follows(routes[done], history, (old routes)[done], old history, move)
+    }
+
+    routes[at].id = history.add(routes[at].id, move)
+  }
 }

@@ -13,7 +13,7 @@ pub data Partial {
 // Goes on to a place, while stops of this weight wait. The deadlines are those of the stops at that
 // place, soonest first.
 pub fn Partial.moved(self, distance: Int, weight: Int, deadlines: [Int]) -> Partial {
-  proved require @can_move(distance, weight, deadlines.size) and deadlines.is_sorted()
+  proved require @can_move(distance, weight, deadlines.size) and is_ascending(deadlines)
   claim result.id == @id and result.time == @time + distance
   claim result.late == @late + deadlines.count(deadline => deadline < result.time)
   claim result.waiting == @waiting + weight * distance
@@ -78,5 +78,11 @@ pub spec fn Partial.can_move(self, distance: Int, weight: Int, stops: Int) -> Bo
 pub spec fn stands_in_for(kept: [Partial], routes: [Partial]) -> Bool {
   every route in routes {
     any other in kept { other.is_as_good_as(route) }
+  }
+}
+
+pub spec fn is_ascending(numbers: [Int]) -> Bool {
+  every later in 0..numbers.size {
+    every earlier in 0..later { numbers[earlier] <= numbers[later] }
   }
 }

@@ -42,6 +42,12 @@ pub spec fn late_count(start: Int, order: [Stop]) -> Int {
   late_count(start, order[..order.size - 1]) + Int(not is_met(last, duration(start, order)))
 }
 
+// Of two orders, the one with the lower score has fewer late stops, or as few and waits less, or
+// ties in both and is shorter.
+pub spec fn full_score(start: Int, order: [Stop]) -> (Int, Int, Int) {
+  (late_count(start, order), total_waiting(start, order), duration(start, order))
+}
+
 pub spec fn total_weight(stops: [Stop]) -> Int { stops.sum(stop => stop.weight) }
 
 pub spec fn stops_in(entries: [Entry]) -> [Stop] { entries.map(entry => entry.stop) }

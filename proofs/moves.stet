@@ -1,10 +1,10 @@
 // What a series of moves comes to. Each move goes to the nearest unserved place in its direction.
 import ../rules {
-  duration, gap, is_met, late_count, outward, position_after, round_trips, stops_in, total_waiting,
-  total_weight,
+  duration, full_score, gap, is_met, late_count, outward, position_after, round_trips, stops_in,
+  total_waiting, total_weight,
 }
 import ../stop { Direction, Entry, Stop }
-import ../track { Side, Track, has_ties_in_order, run_has_ties_in_order }
+import ../track { Side, Track, has_ties_in_order, run_has_ties_in_order, trips_grow, weight_splits }
 import ./orders { stays_within }
 import ./runs
 import ./turns { grows_outward }
@@ -185,4 +185,77 @@ pub proof fn moves_grow_outward(track: Track, moves: [Direction]) {
   prove order == stops_in(before) + stops_at(side, place)
   runs.run_grows_outward(stops_in(before), side, place - 1, place)
   run_has_ties_in_order(before, side, place - 1, place)
+}
+
+pub proof fn complete_moves_make_an_order(track: Track, moves: [Direction]) {
+  require is_complete(track, moves)
+
+  spec order = order_after(track, moves)
+  claim is_permutation(order, track.entries())
+  claim grows_outward(track.start, stops_in(order)) and has_ties_in_order(order)
+  claim full_score(track.start, stops_in(order)) == score_of_moves(track, moves)
+
+  moves_serve_their_stretch(track, moves)
+  moves_grow_outward(track, moves)
+  tally_is_true(track, moves)
+  prove weight_left(track, moves) == 0
+}
+
+pub proof fn weights_fit(track: Track) {
+  claim track.down.weight_beyond(0) + track.up.weight_beyond(0) <= Int.max_value()
+
+  permutation_sum(stops_in(track.entries()), track.stops, stop => stop.weight)
+}
+
+pub proof fn weight_left_fits(track: Track, low: Int, high: Int) {
+  require 0 <= low < track.down.places.size, 0 <= high < track.up.places.size
+  claim track.down.weight_beyond(low) + track.up.weight_beyond(high) <= Int.max_value()
+
+  weights_fit(track)
+  weight_splits(track.down, 0, low)
+  weight_splits(track.up, 0, high)
+}
+
+// The moves take no longer than a round trip to each stop that they serve.
+proof fn tally_is_bounded(track: Track, moves: [Direction]) {
+  require can_make(track, moves)
+
+  spec so_far = tally(track, moves)
+  spec low = reached(moves, :down)
+  spec high = reached(moves, :up)
+  claim 0 <= so_far.time
+    and so_far.time + gap(track.start, standing(track, moves))
+      <= track.down.trips_within(low) + track.up.trips_within(high)
+  claim 0 <= so_far.late <= track.down.places[low].served + track.up.places[high].served
+  claim 0 <= so_far.waiting <= so_far.time * Int.max_value()
+
+  if moves.size == 0 { return }
+  (earlier, move) = (moves[..moves.size - 1], moves[moves.size - 1])
+  last_move_serves_a_place(track, moves)
+  tally_is_bounded(track, earlier)
+  trips_grow(track.side(move), reached(earlier, move), reached(moves, move))
+  weight_left_fits(track, reached(earlier, :down), reached(earlier, :up))
+  distance = gap(standing(track, earlier), standing(track, moves))
+  prove 0 <= weight_left(track, earlier) * distance <= Int.max_value() * distance
+}
+
+pub proof fn tally_fits(track: Track, moves: [Direction]) {
+  require can_make(track, moves)
+
+  spec so_far = tally(track, moves)
+  claim 0 <= so_far.time <= Int.max_value() and 0 <= so_far.waiting <= 1 << 126
+  claim 0 <= so_far.late <= track.down.entries.size + track.up.entries.size
+
+  tally_is_bounded(track, moves)
+  track.trips_fit()
+  trips_are_within_side(track.down, reached(moves, :down))
+  trips_are_within_side(track.up, reached(moves, :up))
+}
+
+proof fn trips_are_within_side(side: Side, place: Int) {
+  require 0 <= place < side.places.size
+  claim side.trips_within(place) <= round_trips(side.start, stops_in(side.entries))
+
+  rest = side.entries[side.places[place].served..]
+  prove stops_in(side.entries) == stops_in(side.run(0, place)) + stops_in(rest)
 }

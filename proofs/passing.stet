@@ -3,7 +3,8 @@
 // An order may pass a stop and come back for it. But moves can always head for the first of the
 // order's stops that they haven't served, and then they get to every stop at least as soon.
 import ../rules {
-  duration, gap, is_met, late_count, position_after, stops_in, total_waiting, total_weight,
+  duration, full_score, gap, is_met, late_count, position_after, stops_in, total_waiting,
+  total_weight,
 }
 import ../stop { Direction, Stop }
 import ../track { Side, Track }
@@ -252,8 +253,7 @@ proof fn rest_scores_no_less(
     - reached(moves, :down)
     - reached(moves, :up)
 
-  spec start = track.start
-  claim score <= (late_count(start, order), total_waiting(start, order), duration(start, order))
+  claim score <= full_score(track.start, order)
 
   span = span_of(track, moves)
   orders.any_order_has_these_sides(track, order)
@@ -271,7 +271,7 @@ proof fn rest_scores_no_less(
   } else {
     orders.reaches_the_end(track.down, order, reached(moves, :down))
     orders.reaches_the_end(track.up, order, reached(moves, :up))
-    part_is_within_whole(start, order, span)
+    part_is_within_whole(track.start, order, span)
     prove weight_left(track, moves) == 0
     prove score <= score_of_moves(track, Moves { list: moves }.list)
   }
@@ -280,8 +280,7 @@ proof fn rest_scores_no_less(
 pub proof fn no_order_beats_the_moves(track: Track, order: [Stop], score: (Int, Int, Int)) {
   require is_permutation(order, track.stops), no_moves_beat(track, score)
 
-  spec start = track.start
-  claim score <= (late_count(start, order), total_waiting(start, order), duration(start, order))
+  claim score <= full_score(track.start, order)
 
   setting_out_is_ahead(track, order)
   rest_scores_no_less(track, order, [], score)
