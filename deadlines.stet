@@ -13,7 +13,7 @@ import ./proofs/orders { are_sides_of, place_of, stays_within }
 import ./proofs/runs
 import ./proofs/turns { grows_outward }
 import ./rules {
-  duration, gap, is_met, is_on_time, nearer_way, position_after, round_trips, stops_in,
+  duration, gap, is_hopeless, is_met, is_on_time, nearer_way, position_after, round_trips, stops_in,
 }
 import ./stop { Entry, Stop }
 import ./track { Side, Track, Trail, are_linked, has_ties_in_order, path, whole_path }

@@ -5,10 +5,14 @@ pub module
 
 import ./deadlines { on_time_order }
 import ./lateness { fewest_late_order }
+import ./proofs/late {
+  hopeless_count, hopeless_stops_are_late, on_time_has_none_late, route_is_late_for_hopeless,
+}
 import ./proofs/orders { no_order_is_shorter, shortest_distance }
 import ./route
 import ./rules {
-  duration, is_exact, is_met, is_on_time, is_sweep, nearer_way, numbers_fit, total_waiting,
+  duration, full_score, gap, is_exact, is_hopeless, is_met, is_on_time, is_sweep, late_count,
+  late_visits, nearer_way, numbers_fit, route_score, total_waiting,
 }
 import ./stop { distance_between }
 import ./track { Track }
@@ -158,24 +162,79 @@ pub fn meet_deadlines(stops: [Stop], start: Int) -> Plan fails TooLarge | Imposs
 // of those the least distance. It gives up if that takes more effort than the limit.
 pub fn fewest_late(stops: [Stop], start: Int, effort_limit: Effort = default_effort_limit) -> Plan
     fails TooLarge | GaveUp {
+  claim terminates
+  claim never panics
+  claim (fails TooLarge) == not numbers_fit(stops, start)
+  claim if succeeds { is_plan_for(result, stops, start) }
+  claim if succeeds { result.sweep == sweep(stops, start) }
+
+  // No order has fewer late stops, none with as few waits less, and none that ties in both is
+  // shorter.
+  claim every order: List<Stop> {
+    if succeeds and is_permutation(order, stops) {
+      route_score(result.route) <= full_score(start, order)
+    }
+  }
+
+  // If any order is on time, nobody on the route is served late.
+  claim every order: List<Stop> {
+    if succeeds and is_permutation(order, stops) and is_on_time(start, order) {
+      late_visits(result.route.visits) == 0
+    }
+  }
+
+  // The sweep is only given up for a gain.
+  claim if succeeds {
+    route_score(result.route) < route_score(result.sweep) or result.route == result.sweep
+  }
+
+  // It doesn't give up if the least-waiting route is only late where every route is.
+  claim if least_waiting(stops, start) returns plan {
+    if every visit in plan.route.visits {
+      is_met(visit.stop, visit.arrival) or is_hopeless(visit.stop, start)
+    } {
+      succeeds
+    }
+  }
+
+  prove every order: List<Stop> {
+    if is_permutation(order, stops) { late_count(start, order) >= hopeless_count(start, stops) }
+  } by {
+    hopeless_stops_are_late(start, order)
+  }
+
+  prove every order: List<Stop> {
+    if is_on_time(start, order) { late_count(start, order) == 0 }
+  } by {
+    on_time_has_none_late(start, order)
+  }
+
   // No order waits less, so only one with fewer late stops could beat this.
   least = least_waiting(stops, start)
+  proof route_is_late_for_hopeless(least.route, stops, start)
+  proof route_is_late_for_hopeless(least.sweep, stops, start)
+  prove every visit in least.route.visits { gap(start, visit.stop.position) <= Int.max_value() }
   if not least.route.visits.any(visit => is_avoidably_late(visit, start)) { return least }
 
-  plain = take least.sweep
   line = Track.new(stops, start)
   best = line.follow(fewest_late_order(line, effort_limit) else fail GaveUp { effort_limit })
+  plain = line.sweep(line.nearer_end())
   Plan { route: if score(best) < score(plain) { best } else { plain }, sweep: plain }
 }
 
 // The stop is late, but wouldn't have been if the traveler had gone straight to it.
 fn is_avoidably_late(visit: Visit, start: Int) -> Bool {
+  proved require gap(start, visit.stop.position) <= Int.max_value()
+  claim result == not (is_met(visit.stop, visit.arrival) or is_hopeless(visit.stop, start))
+
   visit.stop.deadline is some(deadline)
     and distance_between(start, visit.stop.position) <= deadline < visit.arrival
 }
 
 // Of two routes, `fewest_late` prefers the one with the lower score.
 fn score(route: Route) -> (Int, i128, Int) {
+  claim result == route_score(route)
+
   (route.visits.count(visit => visit.is_late()), route.waiting, route.distance)
 }
 

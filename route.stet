@@ -1,8 +1,9 @@
 // Works out what happens when stops are served in a given order.
 import ./proofs/turns { corners_are_exact, corners_of, grows_outward, is_first_reached_when_served }
 import ./rules {
-  corners, duration, first_time_at, gap, has_exact_times, has_exact_turns, is_met, numbers_fit,
-  position_after, round_trips, serves_in_passing, stops_in, total_waiting, total_weight,
+  corners, duration, first_time_at, gap, has_exact_times, has_exact_turns, is_met, late_count,
+  late_visits, numbers_fit, position_after, round_trips, serves_in_passing, stops_in, total_waiting,
+  total_weight,
 }
 import ./stop { Direction, Entry, Stop, direction_between, distance_between }
 
@@ -61,6 +62,7 @@ pub fn travel(start: Int, order: [Entry]) -> Route {
   claim result.waiting >= 0 and result.distance >= 0
   claim result.waiting == total_waiting(start, stops_in(order))
   claim result.distance == duration(start, stops_in(order))
+  claim late_visits(result.visits) == late_count(start, stops_in(order))
   claim every at, visit in result.visits {
     visit.arrival == duration(start, stops_in(order)[..at + 1])
   }
@@ -77,6 +79,7 @@ pub fn travel(start: Int, order: [Entry]) -> Route {
 
     invariant position == position_after(start, so_far) and time == duration(start, so_far)
     invariant waiting == total_waiting(start, so_far)
+    invariant late_visits(visits) == late_count(start, so_far)
 
     invariant has_exact_times(Route { visits, turns: [], distance: time, waiting }, start)
     invariant 0 <= time and time + gap(start, position) <= round_trips(start, so_far)

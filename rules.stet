@@ -1,6 +1,6 @@
 // What the claims mean. These definitions follow the spec's words, cover any order of stops, and
 // share nothing with the code. They're never compiled.
-import ./route { Route }
+import ./route { Route, Visit }
 import ./stop { Direction, Entry, Stop }
 
 pub spec fn gap(a: Int, b: Int) -> Int { max(a - b, b - a) }
@@ -30,6 +30,11 @@ pub spec fn total_waiting(start: Int, order: [Stop]) -> Int {
 
 pub spec fn is_met(stop: Stop, arrival: Int) -> Bool {
   if stop.deadline is some(deadline) { arrival <= deadline }
+}
+
+// The stop would be late even if the traveler went straight to it.
+pub spec fn is_hopeless(stop: Stop, start: Int) -> Bool {
+  not is_met(stop, gap(start, stop.position))
 }
 
 pub spec fn is_on_time(start: Int, order: [Stop]) -> Bool {
@@ -65,6 +70,15 @@ pub spec fn numbers_fit(stops: [Stop], start: Int) -> Bool {
 pub spec fn serves_each_once(route: Route, stops: [Stop]) -> Bool {
   (every index in 0..stops.size { route.visits.count(visit => visit.index == index) == 1 })
     and every visit in route.visits { stops.get(visit.index) == visit.stop }
+}
+
+// A route's number of late stops, its waiting and its distance, to compare with a `full_score`.
+pub spec fn route_score(route: Route) -> (Int, Int, Int) {
+  (late_visits(route.visits), route.waiting, route.distance)
+}
+
+pub spec fn late_visits(visits: [Visit]) -> Int {
+  visits.count(visit => not is_met(visit.stop, visit.arrival))
 }
 
 // Stops that share a position are served in the caller's order.

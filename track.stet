@@ -10,8 +10,8 @@ import ./proofs/runs
 import ./proofs/turns { corners_of, grows_outward }
 import ./route { Route, travel }
 import ./rules {
-  corners, duration, gap, is_exact, is_met, is_on_time, is_sweep, is_swept, nearer_way, numbers_fit,
-  outward, reach, round_trips, serves_each_once, stops_in, total_waiting,
+  corners, duration, gap, is_exact, is_met, is_on_time, is_sweep, is_swept, late_count, late_visits,
+  nearer_way, numbers_fit, outward, reach, round_trips, serves_each_once, stops_in, total_waiting,
 }
 import ./stop { Direction, Entry, Stop, direction_between, distance_between }
 
@@ -199,6 +199,7 @@ pub fn Track.follow(self, order: [Entry]) -> Route {
   claim result.distance >= shortest_distance(@start, @stops)
   claim result.waiting == total_waiting(@start, stops_in(order))
   claim result.distance == duration(@start, stops_in(order))
+  claim late_visits(result.visits) == late_count(@start, stops_in(order))
   claim is_on_time(@start, stops_in(order))
     == every visit in result.visits { is_met(visit.stop, visit.arrival) }
 

@@ -4,8 +4,6 @@ spec fn allows(limit: Int?, time: Int) -> Bool {
   limit is none or (limit is some(latest) and time <= latest)
 }
 
-spec fn is_hopeless(stop: Stop, start: Int) -> Bool { not is_met(stop, gap(start, stop.position)) }
-
 // The limit is just the latest time to leave the start for a side's entries, from `first` on.
 spec fn is_limit_for(limit: Int?, side: Side, first: Int) -> Bool {
   require 0 <= first <= side.entries.size
