@@ -63,6 +63,11 @@ pub fn fewest_late_order(track: Track, effort_limit: Int) -> List<Entry>? {
     }
   }
 
+  // A round has at most twice the routes of the one before, and the last of 20 isn't counted.
+  spec is_small =
+    track.down.end() + track.up.end() <= 20 and effort_limit >= (1 + effort_of_current_route) << 19
+  claim if is_small { result is not none }
+
   (down, up) = (Arm.new(track.down), Arm.new(track.up))
 
   // The stops at the start are the same for every route, so they're left out.
@@ -79,6 +84,9 @@ pub fn fewest_late_order(track: Track, effort_limit: Int) -> List<Entry>? {
   for moves in 0..track.down.end() + track.up.end() {
     invariant round.moves == moves and round.is_best(track, history)
     invariant route_count(round.stretches) <= 1 << 62
+    invariant if is_small {
+      route_count(round.stretches) <= 1 << moves and effort_limit - effort_left < 1 << moves
+    }
 
     routes = round.stretches.sum(stretch => stretch.at_down.size + stretch.at_up.size)
     if routes > effort_left / effort_of_current_route { return none }

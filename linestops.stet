@@ -8,11 +8,11 @@ import ./lateness { fewest_late_order }
 import ./proofs/late {
   hopeless_count, hopeless_stops_are_late, on_time_has_none_late, route_is_late_for_hopeless,
 }
-import ./proofs/orders { no_order_is_shorter, shortest_distance }
+import ./proofs/orders { no_order_is_shorter, places_are_no_more_than_positions, shortest_distance }
 import ./route
 import ./rules {
-  duration, full_score, gap, is_exact, is_hopeless, is_met, is_on_time, is_sweep, late_count,
-  late_visits, nearer_way, numbers_fit, route_score, total_waiting,
+  are_all_at, duration, full_score, gap, is_exact, is_hopeless, is_met, is_on_time, is_sweep,
+  late_count, late_visits, nearer_way, numbers_fit, route_score, total_waiting,
 }
 import ./stop { distance_between }
 import ./track { Track }
@@ -197,6 +197,15 @@ pub fn fewest_late(stops: [Stop], start: Int, effort_limit: Effort = default_eff
     }
   }
 
+  // With the default limit, it doesn't give up on stops that are at no more than 20 positions.
+  claim every positions: List<Int> {
+    if effort_limit >= default_effort_limit
+        and positions.size <= 20
+        and are_all_at(stops, positions) {
+      never (fails GaveUp)
+    }
+  }
+
   prove every order: List<Stop> {
     if is_permutation(order, stops) { late_count(start, order) >= hopeless_count(start, stops) }
   } by {
@@ -217,6 +226,12 @@ pub fn fewest_late(stops: [Stop], start: Int, effort_limit: Effort = default_eff
   if not least.route.visits.any(visit => is_avoidably_late(visit, start)) { return least }
 
   line = Track.new(stops, start)
+  prove every positions: List<Int> {
+    if are_all_at(stops, positions) { line.down.end() + line.up.end() <= positions.size }
+  } by {
+    places_are_no_more_than_positions(line, positions)
+  }
+
   best = line.follow(fewest_late_order(line, effort_limit) else fail GaveUp { effort_limit })
   plain = line.sweep(line.nearer_end())
   Plan { route: if score(best) < score(plain) { best } else { plain }, sweep: plain }

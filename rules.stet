@@ -53,6 +53,10 @@ pub spec fn full_score(start: Int, order: [Stop]) -> (Int, Int, Int) {
   (late_count(start, order), total_waiting(start, order), duration(start, order))
 }
 
+pub spec fn are_all_at(stops: [Stop], positions: [Int]) -> Bool {
+  every stop in stops { positions.has(stop.position) }
+}
+
 pub spec fn total_weight(stops: [Stop]) -> Int { stops.sum(stop => stop.weight) }
 
 pub spec fn stops_in(entries: [Entry]) -> [Stop] { entries.map(entry => entry.stop) }

@@ -1,6 +1,7 @@
 // Facts about any order of a track's stops, whether or not the package would choose it.
 import ../rules {
-  duration, gap, is_met, is_on_time, reach, position_after, stops_in, total_waiting, total_weight,
+  are_all_at, duration, gap, is_met, is_on_time, reach, position_after, stops_in, total_waiting,
+  total_weight,
 }
 import ../stop { Stop }
 import ../track { Place, Side, Track }
@@ -234,4 +235,39 @@ pub proof fn no_order_is_shorter(start: Int, order: [Stop], stops: [Stop]) {
   claim duration(start, order) >= shortest_distance(start, stops)
 
   covers_both_ends(start, order)
+}
+
+// Each of a side's places, up to this one, is at a position of its own.
+proof fn places_have_positions(side: Side, order: [Stop], positions: [Int], place: Int) {
+  require is_side_of(side, order), are_all_at(order, positions), 0 <= place < side.places.size
+  decreases place
+
+  spec distance = side.places[place].distance
+  claim place <= positions.count(position => 0 < side.out(position) <= distance)
+
+  if place == 0 { return }
+  places_have_positions(side, order, positions, place - 1)
+  (nearer, at) = (side.places[place - 1].distance, side.places[place - 1].served)
+  entry_is_in_order(side, order, at)
+  prove side.out(side.entries[at].stop.position) == distance
+  prove positions.has(side.entries[at].stop.position)
+  prove positions.count(position => side.out(position) == distance) > 0
+  prove positions.count(position => 0 < side.out(position) <= nearer)
+      + positions.count(position => side.out(position) == distance)
+    <= positions.count(position => 0 < side.out(position) <= distance)
+}
+
+pub proof fn places_are_no_more_than_positions(track: Track, positions: [Int]) {
+  require are_all_at(track.stops, positions)
+  claim track.down.end() + track.up.end() <= positions.size
+
+  any_order_has_these_sides(track, track.stops)
+  places_have_positions(track.down, track.stops, positions, track.down.end())
+  places_have_positions(track.up, track.stops, positions, track.up.end())
+  (low, high) = (track.down.length(), track.up.length())
+  counts_overlap(
+    positions,
+    position => 0 < track.down.out(position) <= low,
+    position => 0 < track.up.out(position) <= high,
+  )
 }
