@@ -9,9 +9,8 @@ part proofs/lateness
 import ./history { History }
 import ./partial { Partial, best_of, is_ascending, stands_in_for }
 import ./proofs/moves {
-  Moves, Tally, can_make, complete_moves_make_an_order, heading, is_complete,
-  last_move_serves_a_place, late_among, reached, score_of_moves, standing, stops_at, tally,
-  tally_fits, weight_left, weight_left_fits,
+  Moves, Tally, can_make, complete_moves_make_an_order, heading, is_complete, late_among, reached,
+  score_of_moves, standing, stops_at, tally, tally_fits, weight_left_fits,
 }
 import ./proofs/passing { no_moves_beat, no_order_beats_the_moves }
 import ./proofs/turns { grows_outward }
@@ -79,8 +78,6 @@ pub fn fewest_late_order(track: Track, effort_limit: Int) -> List<Entry>? {
   }
 
   var history = History(), effort_left = effort_limit
-  proof unmoved_is_best(track, history, unmoved)
-  proof none_lead_to(track, history, Spot { heading: :up, place: 0, turn: 0 })
   for moves in 0..track.down.end() + track.up.end() {
     invariant round.moves == moves and round.is_best(track, history)
     invariant route_count(round.stretches) <= 1 << 62
@@ -117,12 +114,7 @@ fn Arm.new(side: Side) -> Arm {
   claim result.side == side
 
   var deadlines: List<List<Int>> = [[]]
-  for place in 1..side.places.size {
-    invariant deadlines.size == place
-    invariant every done in 1..place { are_deadlines_of(deadlines[done], stops_at(side, done)) }
-
-    deadlines.push(deadlines_of(side.between(place - 1, place)))
-  }
+  for place in 1..side.places.size { deadlines.push(deadlines_of(side.between(place - 1, place))) }
 
   Arm { side, beyond: weights_beyond(side), deadlines }
 }
@@ -147,6 +139,8 @@ fn Round.next(self, track: ProofOnly<Track>, down: Arm, up: Arm, edit history: H
   var stretches = List<Stretch>()
   for low in fewest_down..min(moves, down.side.end()) + 1 {
     invariant stretches.size == low - fewest_down
+
+    // The old round's stretches and the new one's all have the best routes, as the History grows.
     invariant are_best(@stretches, track, history, @moves, @fewest_down)
     invariant are_best(stretches, track, history, moves, fewest_down)
 
@@ -162,7 +156,6 @@ fn Round.next(self, track: ProofOnly<Track>, down: Arm, up: Arm, edit history: H
     spec up_end = Spot { heading: :up, place: high, turn: low }
     if low > 0 {
       from = @stretches[low - 1 - @fewest_down]
-      prove from.is_best(track, history, low - 1, high)
       stretch.at_down = down.go_on(track, low - 1, from.at_down, up, high, from.at_up, edit history)
     } else {
       proof none_lead_to(track, history, down_end)
@@ -212,11 +205,7 @@ fn Arm.go_on(
 
   proof distances_fit(@side)
   proof distances_fit(other.side)
-  proof weight_left_fits(
-    track,
-    if @side.direction == :down { place } else { turn },
-    if @side.direction == :down { turn } else { place },
-  )
+  proof weight_left_fits(track, @side, place, other.side, turn)
   weight = @beyond[place] + other.beyond[turn]
   deadlines = @deadlines[place + 1]
   onward = @side.places[place + 1].distance - @side.places[place].distance
@@ -251,13 +240,5 @@ fn record_move(edit routes: List<Partial>, move: Direction, edit history: Histor
   claim (old history).routes.is_prefix_of(history.routes) and routes.size == old routes.size
   claim every at, route in routes { follows(route, history, (old routes)[at], old history, move) }
 
-  for at in 0..routes.size {
-    invariant (old history).routes.is_prefix_of(history.routes) and routes.size == old routes.size
-    invariant every later in at..routes.size { routes[later] == (old routes)[later] }
-    invariant every done in 0..at {
-      follows(routes[done], history, (old routes)[done], old history, move)
-    }
-
-    routes[at].id = history.add(routes[at].id, move)
-  }
+  for at in 0..routes.size { routes[at].id = history.add(routes[at].id, move) }
 }

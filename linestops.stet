@@ -5,9 +5,7 @@ pub module
 
 import ./deadlines { on_time_order }
 import ./lateness { fewest_late_order }
-import ./proofs/late {
-  hopeless_count, hopeless_stops_are_late, on_time_has_none_late, route_is_late_for_hopeless,
-}
+import ./proofs/late { hopeless_count, hopeless_stops_are_late, route_is_late_for_hopeless }
 import ./proofs/orders { no_order_is_shorter, places_are_no_more_than_positions, shortest_distance }
 import ./route
 import ./rules {
@@ -202,7 +200,7 @@ pub fn fewest_late(stops: [Stop], start: Int, effort_limit: Effort = default_eff
     if effort_limit >= default_effort_limit
         and positions.size <= 20
         and are_all_at(stops, positions) {
-      never (fails GaveUp)
+      never fails GaveUp
     }
   }
 
@@ -214,15 +212,12 @@ pub fn fewest_late(stops: [Stop], start: Int, effort_limit: Effort = default_eff
 
   prove every order: List<Stop> {
     if is_on_time(start, order) { late_count(start, order) == 0 }
-  } by {
-    on_time_has_none_late(start, order)
   }
 
   // No order waits less, so only one with fewer late stops could beat this.
   least = least_waiting(stops, start)
   proof route_is_late_for_hopeless(least.route, stops, start)
   proof route_is_late_for_hopeless(least.sweep, stops, start)
-  prove every visit in least.route.visits { gap(start, visit.stop.position) <= Int.max_value() }
   if not least.route.visits.any(visit => is_avoidably_late(visit, start)) { return least }
 
   line = Track.new(stops, start)

@@ -44,7 +44,8 @@ pub fn best_of(first: [Partial], second: [Partial]) -> List<Partial> {
   while in_first < first.size or in_second < second.size {
     invariant 0 <= in_first <= first.size and 0 <= in_second <= second.size
     invariant kept.size <= in_first + in_second
-    invariant every route in kept { first.has(route) or second.has(route) }
+
+    // Nothing that has been read so far is lost, unless a route that's kept is as good.
     invariant stands_in_for(kept, first[..in_first]) and stands_in_for(kept, second[..in_second])
     decreases first.size + second.size - in_first - in_second
 

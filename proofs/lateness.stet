@@ -12,9 +12,7 @@ spec fn leads_to(moves: [Direction], spot: Spot) -> Bool {
 
 // The route has just the numbers that its moves come to, and they lead to the spot.
 spec fn is_real(route: Partial, track: Track, moves: [Direction], spot: Spot) -> Bool {
-  can_make(track, moves)
-    and leads_to(moves, spot)
-    and tally(track, moves) == Tally { time: route.time, late: route.late, waiting: route.waiting }
+  can_make(track, moves) and leads_to(moves, spot) and tally(track, moves) == tally_of(route)
 }
 
 spec fn are_real(routes: [Partial], track: Track, history: History, spot: Spot) -> Bool {
@@ -97,48 +95,12 @@ proof fn history_keeps_stretches(
   require before.routes.is_prefix_of(after.routes)
   require are_best(stretches, track, before, moves, fewest_down)
   claim are_best(stretches, track, after, moves, fewest_down)
-
-  prove every at, stretch in stretches {
-    stretch.is_best(track, after, fewest_down + at, moves - fewest_down - at)
-  } by {
-    (low, high) = (fewest_down + at, moves - fewest_down - at)
-    history_keeps_routes(stretch.at_down, track, before, after, Spot {
-      heading: :down,
-      place: low,
-      turn: high,
-    })
-
-    history_keeps_routes(stretch.at_up, track, before, after, Spot {
-      heading: :up,
-      place: high,
-      turn: low,
-    })
-  }
 }
 
 // No route stands at a side that it has never gone to. One that hasn't moved counts as down.
 proof fn none_lead_to(track: Track, history: History, spot: Spot) {
   require spot.place == 0, spot.turn > 0 or spot.heading == :up
   claim are_best_at([], track, history, spot)
-
-  prove every moves: Moves { not leads_to(moves.list, spot) } by {
-    if moves.list.size > 0 { prove reached(moves.list, heading(moves.list)) > 0 }
-  }
-}
-
-proof fn unmoved_is_best(track: Track, history: History, unmoved: Partial) {
-  require unmoved == Partial { id: 0, time: 0, late: 0, waiting: 0 }
-
-  spec spot = Spot { heading: :down, place: 0, turn: 0 }
-  claim are_best_at([unmoved], track, history, spot)
-
-  prove every moves: Moves {
-    if leads_to(moves.list, spot) { moves.list.size == 0 }
-  } by {
-    if moves.list.size > 0 { prove reached(moves.list, heading(moves.list)) > 0 }
-  }
-
-  prove matches([unmoved][0], tally(track, []))
 }
 
 // One move to a place, from one end of the stretch before it.
@@ -197,9 +159,7 @@ proof fn hop_is_a_move(track: Track, hop: Hop, earlier: [Direction]) {
   claim tally(track, moves) == hop.after(tally(track, earlier))
 
   prove moves[..moves.size - 1] == earlier
-  prove can_make(track, moves) and leads_to(moves, hop.to)
   prove gap(standing(track, earlier), standing(track, moves)) == hop.distance
-  prove weight_left(track, earlier) == hop.weight
   here = stops_at(track.side(hop.to.heading), hop.to.place)
   late_are_those_past(hop.deadlines, here, tally(track, moves).time)
 }
@@ -251,7 +211,6 @@ proof fn hopping_keeps_real(
     route.id < history.routes.size
       and is_real(route, track, history.routes[route.id] + [hop.to.heading], hop.to)
   } by {
-    prove before[at].id < history.routes.size
     hop_is_a_move(track, hop, history.routes[before[at].id])
   }
 }
@@ -261,12 +220,6 @@ proof fn hopping_keeps_real(
 proof fn hopping_keeps_match(after: [Partial], before: [Partial], hop: Hop, rival: Tally) {
   require have_hopped(after, before, hop), has_match(before, rival)
   claim has_match(after, hop.after(rival))
-
-  if before.find_where(route => matches(route, rival)) is some(at) {
-    prove hop.deadlines.count(deadline => deadline < before[at].time + hop.distance)
-      <= hop.deadlines.count(deadline => deadline < rival.time + hop.distance)
-    prove matches(after[at], hop.after(rival))
-  }
 }
 
 // Any moves that lead to the place by this hop are matched by a route that's kept.
@@ -288,7 +241,6 @@ proof fn hop_is_matched(
   claim can_make(track, moves) and has_match(kept, tally(track, moves))
 
   hop_is_a_move(track, hop, earlier)
-  prove has_match(before, tally(track, Moves { list: earlier }.list))
   hopping_keeps_match(after, before, hop, tally(track, earlier))
 }
 
@@ -319,9 +271,7 @@ proof fn merging_misses_nothing(
       has_match(kept, tally(track, moves.list))
     }
   } by {
-    last_move_serves_a_place(track, moves.list)
     earlier = moves.list[..moves.list.size - 1]
-    prove moves.list == earlier + [to.heading]
     if heading(earlier) == to.heading {
       hop_is_matched(kept, gone_on, here, track, history, straight, earlier)
     } else {
@@ -358,9 +308,6 @@ spec fn score_of(route: Partial, track: Track) -> (Int, Int, Int) {
 proof fn whole_has_a_match(whole: Stretch, track: Track, history: History, moves: [Direction]) {
   require whole.is_best(track, history, track.down.end(), track.up.end()), is_complete(track, moves)
   claim has_match(whole.at_down + whole.at_up, tally(track, moves))
-
-  rival = tally(track, Moves { list: moves }.list)
-  prove has_match(whole.at_down, rival) or has_match(whole.at_up, rival)
 }
 
 proof fn some_route_finishes(whole: Stretch, track: Track, history: History) {

@@ -1,6 +1,6 @@
 // What a series of moves comes to. Each move goes to the nearest unserved place in its direction.
 import ../rules {
-  duration, full_score, gap, is_met, late_count, outward, position_after, round_trips, stops_in,
+  duration, full_score, gap, is_met, late_count, position_after, round_trips, stops_in,
   total_waiting, total_weight,
 }
 import ../stop { Direction, Entry, Stop }
@@ -103,7 +103,6 @@ proof fn after_one_position(start: Int, before: [Stop], here: [Stop], position: 
     == total_waiting(start, before) + total_weight(here) * time
 
   earlier = here[..here.size - 1]
-  prove (before + here)[..before.size + here.size - 1] == before + earlier
   if here.size > 1 { after_one_position(start, before, earlier, position) }
 }
 
@@ -198,22 +197,21 @@ pub proof fn complete_moves_make_an_order(track: Track, moves: [Direction]) {
   moves_serve_their_stretch(track, moves)
   moves_grow_outward(track, moves)
   tally_is_true(track, moves)
-  prove weight_left(track, moves) == 0
 }
 
-pub proof fn weights_fit(track: Track) {
+proof fn weights_fit(track: Track) {
   claim track.down.weight_beyond(0) + track.up.weight_beyond(0) <= Int.max_value()
 
   permutation_sum(stops_in(track.entries()), track.stops, stop => stop.weight)
 }
 
-pub proof fn weight_left_fits(track: Track, low: Int, high: Int) {
-  require 0 <= low < track.down.places.size, 0 <= high < track.up.places.size
-  claim track.down.weight_beyond(low) + track.up.weight_beyond(high) <= Int.max_value()
+pub proof fn weight_left_fits(track: Track, near: Side, place: Int, far: Side, turn: Int) {
+  require track.has_sides(near, far), 0 <= place < near.places.size, 0 <= turn < far.places.size
+  claim near.weight_beyond(place) + far.weight_beyond(turn) <= Int.max_value()
 
   weights_fit(track)
-  weight_splits(track.down, 0, low)
-  weight_splits(track.up, 0, high)
+  weight_splits(near, 0, place)
+  weight_splits(far, 0, turn)
 }
 
 // The moves take no longer than a round trip to each stop that they serve.
@@ -231,10 +229,9 @@ proof fn tally_is_bounded(track: Track, moves: [Direction]) {
 
   if moves.size == 0 { return }
   (earlier, move) = (moves[..moves.size - 1], moves[moves.size - 1])
-  last_move_serves_a_place(track, moves)
   tally_is_bounded(track, earlier)
   trips_grow(track.side(move), reached(earlier, move), reached(moves, move))
-  weight_left_fits(track, reached(earlier, :down), reached(earlier, :up))
+  weight_left_fits(track, track.down, reached(earlier, :down), track.up, reached(earlier, :up))
   distance = gap(standing(track, earlier), standing(track, moves))
   prove 0 <= weight_left(track, earlier) * distance <= Int.max_value() * distance
 }
@@ -255,7 +252,4 @@ pub proof fn tally_fits(track: Track, moves: [Direction]) {
 proof fn trips_are_within_side(side: Side, place: Int) {
   require 0 <= place < side.places.size
   claim side.trips_within(place) <= round_trips(side.start, stops_in(side.entries))
-
-  rest = side.entries[side.places[place].served..]
-  prove stops_in(side.entries) == stops_in(side.run(0, place)) + stops_in(rest)
 }

@@ -247,14 +247,7 @@ proof fn places_have_positions(side: Side, order: [Stop], positions: [Int], plac
 
   if place == 0 { return }
   places_have_positions(side, order, positions, place - 1)
-  (nearer, at) = (side.places[place - 1].distance, side.places[place - 1].served)
-  entry_is_in_order(side, order, at)
-  prove side.out(side.entries[at].stop.position) == distance
-  prove positions.has(side.entries[at].stop.position)
-  prove positions.count(position => side.out(position) == distance) > 0
-  prove positions.count(position => 0 < side.out(position) <= nearer)
-      + positions.count(position => side.out(position) == distance)
-    <= positions.count(position => 0 < side.out(position) <= distance)
+  entry_is_in_order(side, order, side.places[place - 1].served)
 }
 
 pub proof fn places_are_no_more_than_positions(track: Track, positions: [Int]) {
@@ -264,10 +257,4 @@ pub proof fn places_are_no_more_than_positions(track: Track, positions: [Int]) {
   any_order_has_these_sides(track, track.stops)
   places_have_positions(track.down, track.stops, positions, track.down.end())
   places_have_positions(track.up, track.stops, positions, track.up.end())
-  (low, high) = (track.down.length(), track.up.length())
-  counts_overlap(
-    positions,
-    position => 0 < track.down.out(position) <= low,
-    position => 0 < track.up.out(position) <= high,
-  )
 }

@@ -3,11 +3,10 @@
 // An order may pass a stop and come back for it. But moves can always head for the first of the
 // order's stops that they haven't served, and then they get to every stop at least as soon.
 import ../rules {
-  duration, full_score, gap, is_met, late_count, position_after, stops_in, total_waiting,
-  total_weight,
+  duration, full_score, gap, is_met, late_count, stops_in, total_waiting, total_weight,
 }
 import ../stop { Direction, Stop }
-import ../track { Side, Track }
+import ../track { Track }
 import ./moves {
   Moves, can_make, is_complete, last_move_serves_a_place, late_among, reached, score_of_moves,
   standing, stops_at, tally, weight_left,
@@ -69,14 +68,9 @@ proof fn widening_costs(start: Int, order: [Stop], narrow: Span, wide: Span, tim
 
   last = order.last() else return
   earlier = order[..order.size - 1]
-  prove every at in 0..earlier.size { earlier[..at + 1] == order[..at + 1] }
   widening_costs(start, earlier, narrow, wide, time)
   if wide.has(last) and not narrow.has(last) {
-    prove added == gained(earlier, narrow, wide) + [last]
-    prove time <= duration(start, order)
     prove last.weight * time <= last.weight * duration(start, order)
-  } else {
-    prove added == gained(earlier, narrow, wide)
   }
 }
 
@@ -94,15 +88,7 @@ proof fn gains_the_middle(
   require every stop in after { narrow.has(stop) or not wide.has(stop) }
   claim is_permutation(middle, gained(order, narrow, wide))
 
-  prove gained(before, narrow, wide) == [] and gained(after, narrow, wide) == []
-  prove gained(middle, narrow, wide) == middle
   prove gained(before + middle + after, narrow, wide) == middle
-
-  permutation_filter(
-    before + middle + after,
-    order,
-    stop => wide.has(stop) and not narrow.has(stop),
-  )
 }
 
 // The span gains just the stops at the place that the last move goes to.
@@ -195,14 +181,10 @@ proof fn heading_for_next_is_ahead(track: Track, order: [Stop], moves: [Directio
     }
   }
 
-  last_move_serves_a_place(track, moves)
   (start, time, here) = (track.start, tally(track, moves).time, standing(track, moves))
-  prove not narrow.has(order[next])
   prove time + gap(here, order[next].position) <= duration(start, order[..next + 1])
   prove every at in next..order.size {
     time + gap(here, order[at].position) <= duration(start, order[..at + 1])
-  } by {
-    if at > next { orders.no_shortcut(start, order, next + 1, at) }
   }
 
   prove time <= duration(start, order[..order.size])
@@ -229,9 +211,6 @@ proof fn next_move_costs_no_more(track: Track, order: [Stop], moves: [Direction]
   widening_costs(track.start, order, narrow, wide, time)
   prove late_among(here, time) == late_among(gained(order, narrow, wide), time)
   prove total_weight(here) == total_weight(gained(order, narrow, wide))
-  before = tally(track, earlier)
-  prove tally(track, moves).waiting - weight_left(track, moves) * time
-    == before.waiting - weight_left(track, earlier) * before.time + total_weight(here) * time
 }
 
 pub spec fn no_moves_beat(track: Track, score: (Int, Int, Int)) -> Bool {
@@ -263,8 +242,6 @@ proof fn rest_scores_no_less(
     orders.has_a_place(side, order, order[next])
     prove orders.place_of(side, order[next]) > reached(moves, move)
     longer = moves + [move]
-    prove longer[..longer.size - 1] == moves and can_make(track, longer)
-    last_move_serves_a_place(track, longer)
     heading_for_next_is_ahead(track, order, longer, next)
     next_move_costs_no_more(track, order, longer)
     rest_scores_no_less(track, order, longer, score)
@@ -272,8 +249,6 @@ proof fn rest_scores_no_less(
     orders.reaches_the_end(track.down, order, reached(moves, :down))
     orders.reaches_the_end(track.up, order, reached(moves, :up))
     part_is_within_whole(track.start, order, span)
-    prove weight_left(track, moves) == 0
-    prove score <= score_of_moves(track, Moves { list: moves }.list)
   }
 }
 
