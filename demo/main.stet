@@ -37,4 +37,14 @@ fn main() {
   }
 
   print_route("On time", on_time.route)
+
+  // Now the truck for the tape leaves sooner, so that no order meets both deadlines.
+  var hurried = copy stops
+  hurried[0].deadline = 20
+  compromise = linestops.fewest_late(hurried, start) catch linestops.GaveUp(_) {
+    Console.print("The search gave up.")
+    return
+  }
+
+  print_route("Fewest late, with the tape due at time 20", compromise.route)
 }
