@@ -1,7 +1,8 @@
 # linestops
 
 Orders stops along one line, such as a crane's rail or a long aisle, and says exactly where to turn
-around. It can sweep, make the weighted total of waiting least, or meet deadlines.
+around. It can sweep, make the weighted total of waiting least, meet deadlines, or plan for
+deadlines and waiting together.
 
 Add it to a Stet program with `stet add PATH_TO_THIS_FOLDER me/linestops`, and then:
 
@@ -26,6 +27,14 @@ Add it to a Stet program with `stet add PATH_TO_THIS_FOLDER me/linestops`, and t
       }
 
       Console.print("{on_time.route.visits.map(visit => visit.arrival)}")  // [3, 40, 82, 100]
+
+      both = linestops.fewest_late(stops, 0) catch linestops.GaveUp(_) {
+        Console.print("the search gave up")
+        return
+      }
+
+      Console.print("{both.route.order()}")  // [1, 2, 3, 0]
+      Console.print("{both.route.late().size} late, waiting {both.route.waiting}")  // 0 late, waiting 238
     }
 
 demo/main.stet is a longer example.
@@ -36,6 +45,14 @@ demo/main.stet is a longer example.
 | `sweep(stops, start)` | The Route that goes to the nearer end and then to the other. A third argument, `:down` or `:up`, chooses the way to set out. |
 | `least_waiting(stops, start)` | A Plan with the lowest sum of weight times arrival, and of such orders a shortest one. It ignores deadlines. |
 | `meet_deadlines(stops, start)` | A Plan that meets every deadline and finishes soonest. It ignores weights, and fails with `Impossible` if no order meets them. |
+| `fewest_late(stops, start)` | A Plan with the fewest late stops, of those the least waiting, and of those the least distance. It fails with `GaveUp` if that takes too much effort. A third argument, `effort_limit`, says how much. |
+
+Choose by what matters:
+- Only the distance: `sweep`.
+- The waiting, and no deadlines: `least_waiting`.
+- Every deadline and finishing soon, or just whether the deadlines can all be met: `meet_deadlines`.
+- Deadlines and then waiting, or a route even when some deadlines have to go: `fewest_late`. It's the
+  only one that can be slow, or give up.
 
 - A **Stop** has a `position`, a `weight` (1 unless given, and never negative) and an optional
   `deadline`. Stops may come in any order, and may share a position. Making a Stop with a negative
@@ -52,11 +69,45 @@ deadline as the distance that could be traveled by then. Arriving at the deadlin
 For `least_waiting`, waiting comes first: no saving in distance is worth any more waiting. Among the
 orders that wait least, it's distance that counts, and not the number of turns. If several orders
 tie in both waiting and distance, and the plain sweep isn't among them, any of them may be returned.
-The same goes for `meet_deadlines`, if several orders are on time and finish equally soon.
+The same goes for `meet_deadlines`, if several orders are on time and finish equally soon, and
+for `fewest_late`, if several tie in late stops, waiting and distance.
 
 Each call fails with `TooLarge` if the weights, or the round trips from the start to each stop, add up
-to more than an Int holds (about 9.2 × 10^18). Each takes O(n log n) time and O(n) memory: a million
-stops take about a quarter of a second, in a program that peaks near 300 MB.
+to more than an Int holds (about 9.2 × 10^18). All but `fewest_late` take O(n log n) time and O(n)
+memory: a million stops take about a quarter of a second, in a program that peaks near 300 MB.
+
+## Deadlines and waiting together
+`fewest_late` never fails because deadlines can't be met. A late stop is still served when it's first
+reached, still counts toward the waiting, and is listed by `late()`. Each late stop counts as one,
+whatever its weight, and stops that share a position count separately. Nobody gives way to a stop
+that can never be on time.
+
+**Saving one deadline can make a stop that's already late much later,** since how late a stop is only
+counts through its waiting. From 0, take a stop at -1 that weighs 100 and is due at time 0, and one at
+1000 that's due at 1000. To meet the second deadline, the first stop is served at time 2001, and not 1.
+
+### The limit on effort
+Effort is counted in partial routes: the ways of serving some of the stops that the search has to
+keep. Each one that it has finished with counts as 1, and each that it's working on counts as 25,
+since those take more memory. No clock is read, so the same call always ends the same way.
+
+The limit is `default_effort_limit`, which is 30,000,000, unless you pass another, as in
+`fewest_late(stops, 0, effort_limit: 100_000_000)`. The lowest is 0. Raising it can turn giving up into
+a route, and changes nothing else. Each million allows up to about a tenth of a second and 10 MB.
+
+| List | With the default limit |
+|-|-|
+| The least-waiting route has no late stop, or only ones that can never be on time | It takes no effort, so any limit will do. A million stops take about a quarter of a second. |
+| At most 20 different positions | It's always answered. |
+| 500 stops over 100,000 units, with a deadline on a quarter of them | It typically takes 0.02 s, and a few million of effort at most. About 2,000 such stops reach the limit. |
+| Any list of up to a million stops | The hardest that were tried ended within 3 s and about 500 MB. |
+
+`GaveUp` says nothing about whether the deadlines can be met, and the call never returns a worse route
+in its place. If you get it, you can:
+- Raise the limit, if you have the time and the memory.
+- Round the positions so that there are fewer different ones, or split the list.
+- Call `meet_deadlines`, which finds an on-time route if there is one, though it may wait more. If
+  that's `Impossible`, `least_waiting` still gives a route, and its `late()` says who is late.
 
 ## What's proved
 These hold for every input, given that Stet's standard library does what it says and memory doesn't run out.
@@ -79,7 +130,13 @@ Of each call:
 - `meet_deadlines` serves no stop late, and no order that's on time finishes sooner. Its route is the
   sweep if the sweep is on time.
 - It fails with `Impossible` only when no order meets all the deadlines.
-- The three calls always end and never panic. They fail with `TooLarge` exactly as said above.
+- No order beats `fewest_late`'s route: none has fewer late stops, none with as few waits less, and
+  none that ties in both is shorter. If any order meets every deadline, so does that route. It's the
+  sweep unless it beats the sweep.
+- `fewest_late` doesn't give up, whatever the limit, if the least-waiting route's only late stops are
+  ones that would be late even if the traveler went straight to them. With the default limit or a
+  higher one, it doesn't give up on stops that are at 20 different positions or fewer.
+- The four calls always end and never panic. They fail with `TooLarge` exactly as said above.
 
 Of the helpers:
 - `order()` gives each visit's index. `is_late()` is true just when a visit comes after its deadline,
@@ -96,13 +153,16 @@ To rely on the calls not panicking, write `claim never panics` on your function 
 release refuses these calls under `must not panic`.
 
 ## What's checked at run time
-- Making a Stop with a negative weight panics.
+- Making a Stop with a negative weight panics, and so does passing a negative `effort_limit`. Check
+  one from outside with `linestops.Effort.of(n)`.
 - `waiting_saved()` and `extra_distance()` panic if they overflow, which takes a Plan of your own making.
 
 ## What's only tested
 - Whether a `TooLarge` blames the distances or the weights, and the words of each failure's message.
-- The time and memory above, which were measured with test/large.stet. It runs a million stops and
-  prints the times, but sets no limit on them.
+- That `fewest_late` does give up at its limit, that ordinary lists of 500 stops stay well below the
+  default, and that raising the limit changes nothing but giving up.
+- The time and memory above, which were measured with test/large.stet and, for `fewest_late`, on
+  other lists too. That script runs a million stops and prints the times, but sets no limit on them.
 
-The tests also replay routes one unit of distance at a time, and compare both searches with trying
-every order, and with the textbook quadratic method.
+The tests also replay routes one unit of distance at a time, and compare the three searches with trying
+every order, and with slow methods that grow the visited stretch in every possible way.
