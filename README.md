@@ -99,7 +99,7 @@ a route, and changes nothing else. Each million allows up to about a tenth of a 
 |-|-|
 | The least-waiting route has no late stop, or only ones that can never be on time | It takes no effort, so any limit will do. A million stops take about a quarter of a second. |
 | At most 20 different positions | It's always answered. |
-| 500 stops over 100,000 units, with a deadline on a quarter of them | It typically takes 0.02 s, and a few million of effort at most. About 2,000 such stops reach the limit. |
+| 500 stops over 100,000 units, with a deadline on a quarter of them | It typically takes 0.02 s, and an effort of a million or two. The limit is reached at around 2,000 such stops. |
 | Any list of up to a million stops | The hardest that were tried ended within 3 s and about 500 MB. |
 
 `GaveUp` says nothing about whether the deadlines can be met, and the call never returns a worse route
