@@ -16,14 +16,20 @@ None.
    waits less, and none that ties in both is shorter. So if any order meets every deadline, it does.
 9. `fewest_late` gives up at its limit on effort, and never returns a worse route instead. Raising
    the limit can turn giving up into a route, and changes nothing else.
-10. `fewest_late` never gives up if the least-waiting route has no late stop. With the default limit,
-    it never gives up on a list with at most 20 different positions.
+10. `fewest_late` never gives up if the least-waiting route has no late stop, whether that's the route
+    for the same direction or for none. With the default limit, it never gives up on a list with at
+    most 20 different positions.
+11. A plan's sweep is just what `sweep` returns for the same direction, or for none, and both
+    comparisons with it are exact.
+12. A direction never makes a plan's route worse, and never makes a call fail that would succeed
+    without it. A list is too large, or its deadlines impossible, whatever the direction.
 
 ## Other rules
 - `least_waiting` ignores deadlines, and `meet_deadlines` ignores weights, even in a tie. From 0, with
-  stops at -1 and 1, `least_waiting` goes down first even if the stop at 1 is due at time 1.
-- If the sweep is as good as the best order, the sweep is what's returned.
-- If both ends are equally far, a sweep goes down first.
+  stops at -1 and 1, `least_waiting` returns the plan's sweep even if that makes one of them late.
+- If the plan's sweep is as good as the best order, by all that the call goes by, it's what's returned.
+  So a sweep in a given direction is given up for a shorter route, even if it waits no more or is on time.
+- If both ends are equally far, a sweep that's given no direction goes down first.
 - A sweep that's told to set out a way where no stop lies goes straight the other way.
 - Stops that share a position are served in the caller's order, and those at the start at time 0.
 - A deadline before time 0 can't be met.
