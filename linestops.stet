@@ -43,7 +43,8 @@ GaveUp is Shown {
   fn text(self) -> Text { "the search gave up at its effort limit of {@effort_limit}" }
 }
 
-// A route, beside the plain sweep of the same stops.
+// A route, beside a sweep of the same stops. That sets out the `usual` way if the call was given
+// one, and otherwise toward the nearer end.
 pub data Plan { route: Route, sweep: Route }
 
 // How much less weighted waiting the route has than the sweep. Meeting deadlines can make this
@@ -54,7 +55,8 @@ pub fn Plan.waiting_saved(self) -> i128 {
   @sweep.waiting - @route.waiting
 }
 
-// How much farther the route goes than the sweep.
+// How much farther the route goes than the sweep. This can be negative if the sweep sets out toward
+// the farther end.
 pub fn Plan.extra_distance(self) -> Int {
   claim @sweep.distance + result == @route.distance
 
@@ -88,13 +90,14 @@ pub fn sweep(stops: [Stop], start: Int, first: Direction? = none) -> Route fails
 }
 
 // Finds the order with the lowest sum of weight times arrival, and of several such orders, one that
-// covers the least distance. It pays no heed to deadlines.
-pub fn least_waiting(stops: [Stop], start: Int) -> Plan fails TooLarge {
+// covers the least distance. It pays no heed to deadlines. `usual` is the way that the plan's sweep
+// sets out, and doesn't bind the route.
+pub fn least_waiting(stops: [Stop], start: Int, usual: Direction? = none) -> Plan fails TooLarge {
   claim terminates
   claim never panics
   claim succeeds == numbers_fit(stops, start)
-  claim if succeeds { is_plan_for(result, stops, start) }
-  claim if succeeds { result.sweep == sweep(stops, start) }
+  claim if succeeds { is_plan_for(result, stops, start, usual) }
+  claim if succeeds { result.sweep == sweep(stops, start, usual) }
 
   // No order of the stops has a lower weighted total.
   claim every order: List<Stop> {
@@ -113,14 +116,18 @@ pub fn least_waiting(stops: [Stop], start: Int) -> Plan fails TooLarge {
   }
 
   // The sweep is only given up for a gain.
-  claim if succeeds { result.waiting_saved() > 0 or result.route == result.sweep }
+  claim if succeeds {
+    (result.route.waiting, result.route.distance) < (result.sweep.waiting, result.sweep.distance)
+      or result.route == result.sweep
+  }
 
   line = Track.new(stops, start)
-  plain = line.sweep(line.nearer_end())
+  swept = line.sweep(usual else line.nearer_end())
   best = line.follow(least_waiting_order(line))
-
-  // No order is shorter than the sweep, so it's only given up for a gain.
-  Plan { route: if best.waiting < plain.waiting { best } else { plain }, sweep: plain }
+  Plan {
+    route: if waiting_score(best) < waiting_score(swept) { best } else { swept },
+    sweep: swept,
+  }
 }
 
 // Finds an order that meets every deadline, and finishes as soon as any such order can. It pays no
@@ -129,7 +136,7 @@ pub fn meet_deadlines(stops: [Stop], start: Int) -> Plan fails TooLarge | Imposs
   claim terminates
   claim never panics
   claim (fails TooLarge) == not numbers_fit(stops, start)
-  claim if succeeds { is_plan_for(result, stops, start) }
+  claim if succeeds { is_plan_for(result, stops, start, none) }
   claim if succeeds { result.sweep == sweep(stops, start) }
 
   // Nobody on the route is served late.
@@ -163,7 +170,7 @@ pub fn fewest_late(stops: [Stop], start: Int, effort_limit: Effort = default_eff
   claim terminates
   claim never panics
   claim (fails TooLarge) == not numbers_fit(stops, start)
-  claim if succeeds { is_plan_for(result, stops, start) }
+  claim if succeeds { is_plan_for(result, stops, start, none) }
   claim if succeeds { result.sweep == sweep(stops, start) }
 
   // No order has fewer late stops, none with as few waits less, and none that ties in both is
@@ -241,6 +248,9 @@ fn is_avoidably_late(visit: Visit, start: Int) -> Bool {
     and distance_between(start, visit.stop.position) <= deadline < visit.arrival
 }
 
+// Of two routes, `least_waiting` prefers the one with the lower score.
+fn waiting_score(route: Route) -> (i128, Int) { (route.waiting, route.distance) }
+
 // Of two routes, `fewest_late` prefers the one with the lower score.
 fn score(route: Route) -> (Int, i128, Int) {
   claim result == route_score(route)
@@ -248,12 +258,13 @@ fn score(route: Route) -> (Int, i128, Int) {
   (route.visits.count(visit => visit.is_late()), route.waiting, route.distance)
 }
 
-// Both routes are exact. Comparing them never overflows, and the sweep is never the longer one.
-spec fn is_plan_for(plan: Plan, stops: [Stop], start: Int) -> Bool {
+// Both routes are exact. Comparing them never overflows, and the plain sweep is never the longer
+// one.
+spec fn is_plan_for(plan: Plan, stops: [Stop], start: Int, usual: Direction?) -> Bool {
   is_exact(plan.route, stops, start)
     and is_exact(plan.sweep, stops, start)
-    and is_sweep(plan.sweep, start, nearer_way(start, stops))
+    and is_sweep(plan.sweep, start, usual else nearer_way(start, stops))
     and plan.waiting_saved() returns _
     and plan.extra_distance() returns _
-    and plan.extra_distance() >= 0
+    and if usual is none { plan.extra_distance() >= 0 }
 }

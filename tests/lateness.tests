@@ -2,7 +2,7 @@ import linestops {
   GaveUp, Impossible, Route, Stop, fewest_late, least_waiting, meet_deadlines, sweep,
 }
 import random
-import ./model { FullScore, Near, Sample, expect_truthful, stops_of }
+import ./model { FullScore, Near, Sample, example, expect_truthful, stops_of }
 
 fn stop(position: Int, weight: Int, deadline: Int? = none) -> Stop {
   Stop { position, weight, deadline }
@@ -11,11 +11,6 @@ fn stop(position: Int, weight: Int, deadline: Int? = none) -> Stop {
 fn arrivals(route: Route) -> List<Int> { route.visits.map(visit => visit.arrival) }
 
 fn late_stops(route: Route) -> List<Size> { route.late().map(visit => visit.index) }
-
-// The README's example, which has one deadline.
-fn example(deadline: Int) -> List<Stop> {
-  [stop(-20, 1), stop(-2, 10), stop(3, 10), stop(40, 1, deadline)]
-}
 
 fn five_hundred() -> List<Stop> {
   List.filled_by(500, i => Stop {

@@ -20,6 +20,16 @@ pub fn stops_of(samples: [Sample]) -> List<Stop> {
 
 pub fn at(positions: [Int]) -> List<Stop> { positions.map(position => Stop { position }) }
 
+// The README's example, which has one deadline.
+pub fn example(deadline: Int) -> List<Stop> {
+  [
+    Stop { position: -20 },
+    Stop { position: -2, weight: 10 },
+    Stop { position: 3, weight: 10 },
+    Stop { position: 40, deadline },
+  ]
+}
+
 // Moves one unit at a time, turning where the route says and serving whatever it passes, and
 // expects the route to describe just that.
 pub fn expect_truthful(route: Route, stops: [Stop], start: Int) {

@@ -1,6 +1,6 @@
-import linestops { Route, Stop, least_waiting, sweep }
+import linestops { Direction, Route, Stop, least_waiting, sweep }
 import random
-import ./model { Near, Sample, Score, at, expect_truthful, stops_of }
+import ./model { Near, Sample, Score, at, example, expect_truthful, stops_of }
 
 test "it turns back for heavy stops, and leaves light ones for later" {
   stops = [
@@ -149,4 +149,63 @@ test "the largest distances and weights give an exact total" {
   expect route.order() == [1, 0]
   expect route.waiting == i128(heavy + 1) * far + i128(heavy) * 3 * far
   expect least_waiting(stops + [Stop { position: 0 }], 0) fails :weights
+}
+
+test "it's measured against the usual sweep, and may set out the other way" {
+  plan = least_waiting(example(50), 0, :up)
+  expect plan.sweep.order() == [2, 3, 1, 0]
+  expect plan.sweep.distance == 100 and plan.sweep.waiting == 990
+  expect plan.route.order() == [1, 2, 0, 3]
+  expect plan.waiting_saved() == 780 and plan.extra_distance() == -10
+  expect least_waiting(example(50), 0, :down) == least_waiting(example(50), 0)
+}
+
+test "a tie goes to the usual sweep, even if that misses a deadline" {
+  stops = [Stop { position: -1, deadline: each<Int?>(none, 1) }, Stop { position: 1 }]
+  plan = least_waiting(stops, 0, usual: :up)
+  expect plan.route == plan.sweep and plan.route.order() == [1, 0]
+  expect arrivals(plan.route) == [1, 3] and plan.route.turns == [1]
+  expect plan.route.late().map(visit => visit.index)
+    == if stops[0].deadline is none { [] } else { [0] }
+  expect least_waiting(stops, 0, each<Direction?>(none, :down)).route.order() == [0, 1]
+}
+
+test "a usual sweep that waits no more is given up for a shorter route" {
+  plan = least_waiting(weighed([(-1, 1), (3, 3)]), 0, :up)
+  expect plan.route.order() == [0, 1]
+  expect plan.waiting_saved() == 0 and plan.extra_distance() == -2
+}
+
+test "the usual sweep goes straight the other way if no stop lies its way" {
+  plan = least_waiting(weighed([(-7, 1), (-3, 2), (0, 1)]), 0, :up)
+  expect plan.route == plan.sweep and plan.route.order() == [2, 1, 0]
+  expect arrivals(plan.route) == [0, 3, 7] and plan.route.turns == []
+}
+
+test "nothing is saved if the usual sweep is already the best order" {
+  stops = weighed([(-9, 10), (2, 1)])
+  plan = least_waiting(stops, 0, :down)
+  expect plan.route == plan.sweep and plan.route.order() == [0, 1]
+  expect plan.route.distance == 20 and plan.route.waiting == 110
+  expect plan.waiting_saved() == 0 and plan.extra_distance() == 0
+
+  untold = least_waiting(stops, 0)
+  expect untold.route == plan.route
+  expect untold.waiting_saved() == 22 and untold.extra_distance() == 7
+}
+
+test "a direction only changes the route to a usual sweep that's as good" (
+  samples: List<Sample>,
+  start: Near,
+  usual: Direction,
+) {
+  stops = stops_of(samples)
+  (waiting, distance) = model.best_score_by_stretches(stops, start)
+  swept = sweep(stops, start, usual)
+  is_as_good = swept.waiting == waiting and swept.distance == distance
+  plan = least_waiting(stops, start, usual)
+  expect plan.sweep == swept
+  expect plan.route == if is_as_good { swept } else { least_waiting(stops, start).route }
+  expect plan.waiting_saved() == swept.waiting - waiting
+  expect plan.extra_distance() == distance - swept.distance
 }
