@@ -131,13 +131,14 @@ pub fn least_waiting(stops: [Stop], start: Int, usual: Direction? = none) -> Pla
 }
 
 // Finds an order that meets every deadline, and finishes as soon as any such order can. It pays no
-// heed to weights.
-pub fn meet_deadlines(stops: [Stop], start: Int) -> Plan fails TooLarge | Impossible {
+// heed to weights. `usual` is the way that the plan's sweep sets out, and doesn't bind the route.
+pub fn meet_deadlines(stops: [Stop], start: Int, usual: Direction? = none) -> Plan
+    fails TooLarge | Impossible {
   claim terminates
   claim never panics
   claim (fails TooLarge) == not numbers_fit(stops, start)
-  claim if succeeds { is_plan_for(result, stops, start, none) }
-  claim if succeeds { result.sweep == sweep(stops, start) }
+  claim if succeeds { is_plan_for(result, stops, start, usual) }
+  claim if succeeds { result.sweep == sweep(stops, start, usual) }
 
   // Nobody on the route is served late.
   claim if succeeds {
@@ -146,8 +147,10 @@ pub fn meet_deadlines(stops: [Stop], start: Int) -> Plan fails TooLarge | Imposs
 
   claim if succeeds { result.route.late().is_empty() }
 
-  // The sweep is only given up if it makes somebody late.
-  claim if succeeds and result.sweep.late().is_empty() { result.route == result.sweep }
+  // The sweep is only given up if it makes somebody late, or finishes later.
+  claim if succeeds and result.sweep.late().is_empty() {
+    result.route.distance < result.sweep.distance or result.route == result.sweep
+  }
 
   // If any order is on time, the deadlines aren't declared impossible, and the route is no longer.
   claim every order: List<Stop> {
@@ -158,9 +161,16 @@ pub fn meet_deadlines(stops: [Stop], start: Int) -> Plan fails TooLarge | Imposs
 
   line = Track.new(stops, start)
   order = on_time_order(line) else fail Impossible {}
-  plain = line.sweep(line.nearer_end())
-  prove if plain.late().is_empty() { order == line.swept(line.nearer_end()) }
-  Plan { route: line.follow(order), sweep: plain }
+  first = usual else line.nearer_end()
+  swept = line.sweep(first)
+  best = line.follow(order)
+
+  // The search itself settles a tie for the sweep to the nearer end, but not for the other.
+  prove if first == line.nearer_end() and swept.late().is_empty() { order == line.swept(first) }
+  keeps_sweep = first != line.nearer_end()
+    and swept.distance == best.distance
+    and not swept.visits.any(visit => visit.is_late())
+  Plan { route: if keeps_sweep { swept } else { best }, sweep: swept }
 }
 
 // Finds an order with the fewest late stops, of those the lowest sum of weight times arrival, and

@@ -1,13 +1,18 @@
-import linestops { Impossible, Stop, meet_deadlines, sweep }
+import linestops { Direction, Impossible, Plan, Stop, meet_deadlines, sweep }
 import random
-import ./model { Near, Sample, at, expect_truthful, stops_of }
+import ./model { Near, Sample, at, example, expect_truthful, stops_of }
 
 fn due(position: Int, deadline: Int) -> Stop { Stop { position, deadline } }
 
 // Expects a truthful route that's on time and finishes then, or else a refusal if there's no time.
+// With a direction, it's the same route, unless that sweep is on time and finishes then too.
 fn expect_finish(stops: [Stop], start: Int, finish: Int?) {
   if finish is none {
     expect meet_deadlines(stops, start) fails Impossible {}
+    for usual in Direction.all {
+      expect meet_deadlines(stops, start, usual) fails Impossible {}
+    }
+
     return
   }
 
@@ -17,6 +22,12 @@ fn expect_finish(stops: [Stop], start: Int, finish: Int?) {
   expect_truthful(plan.route, stops, start)
   expect plan.sweep == sweep(stops, start)
   expect plan.route == plan.sweep or not plan.sweep.late().is_empty()
+  for usual in Direction.all {
+    swept = sweep(stops, start, usual)
+    is_as_good = swept.late().is_empty() and swept.distance == finish
+    expect meet_deadlines(stops, start, usual)
+      == Plan { route: if is_as_good { swept } else { plan.route }, sweep: swept }
+  }
 }
 
 test "it turns as often as the deadlines force it to" {
@@ -129,4 +140,46 @@ test "a weight doesn't break a tie" {
   plan = meet_deadlines([Stop { position: -5 }, Stop { position: 5, weight: 1000 }], 0)
   expect plan.route == plan.sweep and plan.route.order() == [0, 1]
   expect plan.route.distance == 15 and plan.route.waiting == 15005
+}
+
+test "nothing is saved if the deadlines call for the usual sweep" {
+  plan = meet_deadlines(example(50), 0, :up)
+  expect plan.route == plan.sweep and plan.sweep.order() == [2, 3, 1, 0]
+  expect plan.sweep.distance == 100 and plan.sweep.waiting == 990
+  expect plan.waiting_saved() == 0 and plan.extra_distance() == 0
+  expect meet_deadlines(example(50), 0, :down) == meet_deadlines(example(50), 0)
+}
+
+test "a tie goes to the usual sweep" {
+  plan = meet_deadlines(at([-1, 1]), 0, usual: :up)
+  expect plan.route == plan.sweep and plan.route.order() == [1, 0]
+  expect plan.route.visits.map(visit => visit.arrival) == [1, 3] and plan.route.turns == [1]
+  expect meet_deadlines(at([-1, 1]), 0, each<Direction?>(none, :down)).route.order() == [0, 1]
+}
+
+test "the usual sweep is kept if it finishes as soon as a route with more turns" {
+  stops = [due(1, 1), Stop { position: -3 }, Stop { position: 5 }]
+  expect meet_deadlines(stops, 0).route.turns == [1, -3]
+  plan = meet_deadlines(stops, 0, :up)
+  expect plan.route == plan.sweep and plan.route.turns == [5]
+}
+
+test "a usual sweep that's late is given up" {
+  plan = meet_deadlines([due(-1, 1), Stop { position: 1 }], 0, :up)
+  expect plan.sweep.order() == [1, 0] and plan.sweep.late().map(visit => visit.index) == [0]
+  expect plan.route.order() == [0, 1] and plan.route.late().is_empty()
+  expect plan.waiting_saved() == 0 and plan.extra_distance() == 0
+}
+
+test "a usual sweep that's on time is given up to finish sooner" {
+  plan = meet_deadlines([due(-1, 99), due(5, 99)], 0, :up)
+  expect plan.sweep.late().is_empty() and plan.route.order() == [0, 1]
+  expect plan.extra_distance() == -4
+}
+
+test "the usual sweep goes straight the other way if no stop lies its way" {
+  stops = [Stop { position: -7 }, Stop { position: -3, weight: 2 }, Stop { position: 0 }]
+  plan = meet_deadlines(stops, 0, :up)
+  expect plan.route == plan.sweep and plan.route.order() == [2, 1, 0]
+  expect plan.route.visits.map(visit => visit.arrival) == [0, 3, 7] and plan.route.turns == []
 }
