@@ -9,8 +9,9 @@ import ./proofs/late { hopeless_count, hopeless_stops_are_late, route_is_late_fo
 import ./proofs/orders { no_order_is_shorter, places_are_no_more_than_positions, shortest_distance }
 import ./route
 import ./rules {
-  are_all_at, duration, full_score, gap, is_exact, is_hopeless, is_met, is_on_time, is_sweep,
-  late_count, late_visits, nearer_way, numbers_fit, route_score, total_waiting,
+  are_all_at, duration, full_score, gap, is_exact, is_hopeless, is_late_only_if_hopeless, is_met,
+  is_on_time, is_sweep, late_count, late_visits, nearer_way, numbers_fit, route_score,
+  total_waiting,
 }
 import ./stop { distance_between }
 import ./track { Track }
@@ -121,6 +122,16 @@ pub fn least_waiting(stops: [Stop], start: Int, usual: Direction? = none) -> Pla
       or result.route == result.sweep
   }
 
+  // A direction changes the route only to a sweep that ties with it. `fewest_late` relies on this.
+  claim if succeeds
+      and Track.new(stops, start) returns same_line
+      and same_line.follow(least_waiting_order(same_line)) returns found {
+    result.route == found
+      or (usual is not none
+        and result.route == result.sweep
+        and waiting_score(result.sweep) <= waiting_score(found))
+  }
+
   line = Track.new(stops, start)
   swept = line.sweep(usual else line.nearer_end())
   best = line.follow(least_waiting_order(line))
@@ -168,20 +179,25 @@ pub fn meet_deadlines(stops: [Stop], start: Int, usual: Direction? = none) -> Pl
   // The search itself settles a tie for the sweep to the nearer end, but not for the other.
   prove if first == line.nearer_end() and swept.late().is_empty() { order == line.swept(first) }
   keeps_sweep = first != line.nearer_end()
-    and swept.distance == best.distance
+    and swept.distance <= best.distance
     and not swept.visits.any(visit => visit.is_late())
   Plan { route: if keeps_sweep { swept } else { best }, sweep: swept }
 }
 
 // Finds an order with the fewest late stops, of those the lowest sum of weight times arrival, and
-// of those the least distance. It gives up if that takes more effort than the limit.
-pub fn fewest_late(stops: [Stop], start: Int, effort_limit: Effort = default_effort_limit) -> Plan
-    fails TooLarge | GaveUp {
+// of those the least distance. It gives up if that takes more effort than the limit. `usual` is the
+// way that the plan's sweep sets out, and doesn't bind the route.
+pub fn fewest_late(
+  stops: [Stop],
+  start: Int,
+  effort_limit: Effort = default_effort_limit,
+  usual: Direction? = none,
+) -> Plan fails TooLarge | GaveUp {
   claim terminates
   claim never panics
   claim (fails TooLarge) == not numbers_fit(stops, start)
-  claim if succeeds { is_plan_for(result, stops, start, none) }
-  claim if succeeds { result.sweep == sweep(stops, start) }
+  claim if succeeds { is_plan_for(result, stops, start, usual) }
+  claim if succeeds { result.sweep == sweep(stops, start, usual) }
 
   // No order has fewer late stops, none with as few waits less, and none that ties in both is
   // shorter.
@@ -203,13 +219,16 @@ pub fn fewest_late(stops: [Stop], start: Int, effort_limit: Effort = default_eff
     route_score(result.route) < route_score(result.sweep) or result.route == result.sweep
   }
 
-  // It doesn't give up if the least-waiting route is only late where every route is.
-  claim if least_waiting(stops, start) returns plan {
-    if every visit in plan.route.visits {
-      is_met(visit.stop, visit.arrival) or is_hopeless(visit.stop, start)
-    } {
-      succeeds
-    }
+  // It doesn't give up if the least-waiting route is only late where every route is, whether
+  // that's the route for this direction or for none.
+  claim if least_waiting(stops, start, usual) returns plan
+      and is_late_only_if_hopeless(plan.route, start) {
+    succeeds
+  }
+
+  claim if least_waiting(stops, start) returns plan
+      and is_late_only_if_hopeless(plan.route, start) {
+    succeeds
   }
 
   // With the default limit, it doesn't give up on stops that are at no more than 20 positions.
@@ -231,13 +250,33 @@ pub fn fewest_late(stops: [Stop], start: Int, effort_limit: Effort = default_eff
     if is_on_time(start, order) { late_count(start, order) == 0 }
   }
 
-  // No order waits less, so only one with fewer late stops could beat this.
-  least = least_waiting(stops, start)
-  proof route_is_late_for_hopeless(least.route, stops, start)
-  proof route_is_late_for_hopeless(least.sweep, stops, start)
-  if not least.route.visits.any(visit => is_avoidably_late(visit, start)) { return least }
-
   line = Track.new(stops, start)
+  swept = line.sweep(usual else line.nearer_end())
+  least = line.follow(least_waiting_order(line))
+  proof route_is_late_for_hopeless(swept, stops, start)
+  proof route_is_late_for_hopeless(least, stops, start)
+
+  // Only an order with fewer late stops could beat one that waits least. If the sweep ties with
+  // `least`, either may be late where the other isn't, so both are tried.
+  if waiting_score(swept) <= waiting_score(least)
+      and not swept.visits.any(visit => is_avoidably_late(visit, start)) {
+    return Plan { route: swept, sweep: swept }
+  }
+
+  if not least.visits.any(visit => is_avoidably_late(visit, start)) {
+    return Plan { route: least, sweep: swept }
+  }
+
+  prove not is_late_only_if_hopeless(least, start)
+  prove if waiting_score(swept) <= waiting_score(least) {
+    not is_late_only_if_hopeless(swept, start)
+  }
+
+  prove if least_waiting(stops, start, usual) returns plan { plan.sweep == swept }
+  prove if least_waiting(stops, start, usual) returns plan {
+    plan.route == least or (plan.route == swept and waiting_score(swept) <= waiting_score(least))
+  }
+
   prove every positions: List<Int> {
     if are_all_at(stops, positions) { line.down.end() + line.up.end() <= positions.size }
   } by {
@@ -245,8 +284,7 @@ pub fn fewest_late(stops: [Stop], start: Int, effort_limit: Effort = default_eff
   }
 
   best = line.follow(fewest_late_order(line, effort_limit) else fail GaveUp { effort_limit })
-  plain = line.sweep(line.nearer_end())
-  Plan { route: if score(best) < score(plain) { best } else { plain }, sweep: plain }
+  Plan { route: if score(best) < score(swept) { best } else { swept }, sweep: swept }
 }
 
 // The stop is late, but wouldn't have been if the traveler had gone straight to it.

@@ -37,6 +37,12 @@ pub spec fn is_hopeless(stop: Stop, start: Int) -> Bool {
   not is_met(stop, gap(start, stop.position))
 }
 
+pub spec fn is_late_only_if_hopeless(route: Route, start: Int) -> Bool {
+  every visit in route.visits {
+    is_met(visit.stop, visit.arrival) or is_hopeless(visit.stop, start)
+  }
+}
+
 pub spec fn is_on_time(start: Int, order: [Stop]) -> Bool {
   every at, stop in order { is_met(stop, duration(start, order[..at + 1])) }
 }

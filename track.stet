@@ -177,6 +177,8 @@ pub fn Track.sweep(self, first: Direction) -> Route {
   claim is_exact(result, @stops, @start)
   claim result.waiting >= 0 and result.distance >= 0
   claim is_sweep(result, @start, first)
+  claim result == @follow(@swept(first))
+  claim result.waiting == total_waiting(@start, stops_in(@swept(first)))
   claim if result.late().is_empty() { is_on_time(@start, stops_in(@swept(first))) }
   claim if first == nearer_way(@start, @stops) {
     result.distance == shortest_distance(@start, @stops)

@@ -19,7 +19,7 @@ import ./proofs/orders {
 }
 import ./proofs/runs
 import ./proofs/turns { grows_outward }
-import ./rules { duration, gap, position_after, stops_in, total_waiting, total_weight }
+import ./rules { duration, gap, nearer_way, position_after, stops_in, total_waiting, total_weight }
 import ./stop { Entry, Stop }
 import ./track { Side, Track, Trail, are_linked, go_together, has_ties_in_order, path, whole_path }
 
@@ -57,6 +57,13 @@ pub fn least_waiting_order(track: Track) -> List<Entry> {
     }
   }
 
+  // A tie goes to the plain sweep.
+  spec plain = track.swept(nearer_way(track.start, track.stops))
+  claim if total_waiting(track.start, stops_in(plain))
+      <= total_waiting(track.start, stops_in(result)) {
+    result == plain
+  }
+
   var down = Search.new(track.down), up = Search.new(track.up)
   loop {
     invariant down.is_in_step_with(up) and up.is_in_step_with(down)
@@ -87,6 +94,8 @@ pub fn least_waiting_order(track: Track) -> List<Entry> {
   } by {
     no_order_scores_less(track, down, up, order)
   }
+
+  proof plain_sweep_wins_a_tie(track, down, up)
 
   // After a turn at one end, all that's left is the run to the other, which delays nobody.
   down_last = (down.costs[track.down.end()], zigzag_length(down.trail(), up.trail()))

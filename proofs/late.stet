@@ -1,7 +1,8 @@
 // How few stops an order can serve late.
 import ../route { Route }
 import ../rules {
-  gap, has_exact_times, is_exact, is_hopeless, is_met, late_count, late_visits, serves_each_once,
+  gap, has_exact_times, is_exact, is_hopeless, is_late_only_if_hopeless, late_count, late_visits,
+  serves_each_once,
 }
 import ../stop { Stop }
 import ./orders
@@ -47,17 +48,14 @@ proof fn arrival_is_no_sooner_than_direct(route: Route, start: Int, at: Int) {
   if at > 0 { arrival_is_no_sooner_than_direct(route, start, at - 1) }
 }
 
-// A route serves the hopeless stops late. If it serves no others late, no route does better.
+// A route serves the hopeless stops late, and has no more late stops just if it serves no others
+// late.
 pub proof fn route_is_late_for_hopeless(route: Route, stops: [Stop], start: Int) {
   require is_exact(route, stops, start)
 
   spec late = late_visits(route.visits)
   claim late >= hopeless_count(start, stops)
-  claim if every visit in route.visits {
-    is_met(visit.stop, visit.arrival) or is_hopeless(visit.stop, start)
-  } {
-    late == hopeless_count(start, stops)
-  }
+  claim (late == hopeless_count(start, stops)) == is_late_only_if_hopeless(route, start)
 
   visits_reorder_stops(route, stops)
   prove hopeless_count(start, stops) == hopeless_count(start, route.visits.map(visit => visit.stop))

@@ -286,3 +286,80 @@ proof fn zigzag_costs_its_last_turn(track: Track, near: Search, far: Search) {
   orders.waiting_is_direct_plus_added(start, total, order)
   track.zigzag_reorders_stops(near.trail(), far.trail())
 }
+
+// A sweep pays for one turn, at the end of its first side.
+proof fn sweep_costs_one_turn(track: Track, near: Search, far: Search) {
+  require track.has_sides(near.side, far.side)
+
+  spec start = track.start
+  spec order = stops_in(track.swept(near.side.direction))
+  claim is_permutation(order, track.stops)
+  claim total_waiting(start, order)
+    == direct_waiting(start, track.stops) + 2 * near.side.length() * far.beyond[0]
+  claim duration(start, order) <= 2 * near.side.length() + far.side.length()
+
+  total = total_weight(stops_in(track.at_start)) + near.beyond[0] + far.beyond[0]
+  before = stops_in(track.at_start + near.side.entries)
+  (end, far_end) = (near.side.end(), far.side.end())
+  prove before == stops_in(track.at_start) + stops_in(near.side.run(0, end))
+  prove order == before + stops_in(far.side.run(0, far_end))
+  prove is_permutation(order, track.stops)
+  prove near.beyond[end] == 0 and far.beyond[far_end] == 0
+  runs.staying_costs_nothing(start, total, stops_in(track.at_start))
+  if end > 0 {
+    runs.after_run(stops_in(track.at_start), near.side, 0, end, total)
+  }
+
+  prove added_waiting(start, total, before) == 0 and total - total_weight(before) == far.beyond[0]
+  prove gap(start, position_after(start, before)) == near.side.length()
+  if far_end > 0 { runs.after_run(before, far.side, 0, far_end, total) }
+  prove total_weight(order) == total
+  prove added_waiting(start, total, order) == 2 * near.side.length() * far.beyond[0]
+  orders.waiting_is_direct_plus_added(start, total, order)
+}
+
+// A trail is longer than the way straight out and back, unless it has no earlier turn.
+proof fn direct_trail_is_a_sweep(track: Track, near: Search, far: Search) {
+  require are_finished(near, far), track.has_sides(near.side, far.side)
+
+  spec back = near.back_from(far, near.side.end())
+  claim back >= 2 * near.side.length()
+  claim if back == 2 * near.side.length() {
+    track.at_start + whole_path(near.trail(), far.trail()) == track.swept(near.side.direction)
+  }
+
+  turn = near.previous[near.side.end()]
+  farther_is_back_later(near, far, 0, far.previous[turn])
+  prove far.back_from(near, turn) >= 2 * far.side.places[turn].distance
+  if back == 2 * near.side.length() { prove turn == 0 }
+}
+
+// If no route waits less than the plain sweep, the best trail is that sweep, since any other is
+// longer. When both ends are equally far, a tie goes down for both.
+proof fn plain_sweep_wins_a_tie(track: Track, down: Search, up: Search) {
+  require down.side == track.down and up.side == track.up and are_finished(down, up)
+
+  spec plain = track.swept(nearer_way(track.start, track.stops))
+  spec added =
+    total_waiting(track.start, stops_in(plain)) - direct_waiting(track.start, track.stops)
+  claim if added <= best_score(down, up).0 {
+    if score(down, up) <= score(up, down) {
+      track.at_start + whole_path(down.trail(), up.trail()) == plain
+    } else {
+      track.at_start + whole_path(up.trail(), down.trail()) == plain
+    }
+  }
+
+  track.lengths_are_reaches(track.stops)
+  direct_trail_is_a_sweep(track, down, up)
+  direct_trail_is_a_sweep(track, up, down)
+  if nearer_way(track.start, track.stops) == :down {
+    sweep_costs_one_turn(track, down, up)
+    cost_is_at_most(down, down.side.end(), up, 0)
+    prove score(down, up) <= (added, 2 * down.side.length() + up.side.length())
+  } else {
+    sweep_costs_one_turn(track, up, down)
+    cost_is_at_most(up, up.side.end(), down, 0)
+    prove score(up, down) <= (added, 2 * up.side.length() + down.side.length())
+  }
+}

@@ -1,23 +1,25 @@
 import linestops {
-  GaveUp, Impossible, Stop, TooLarge, fewest_late, least_waiting, meet_deadlines, sweep,
+  Direction, GaveUp, Impossible, Stop, TooLarge, fewest_late, least_waiting, meet_deadlines, sweep,
 }
 
 const most = Int.max_value()
 
 test "every call says that the distances are too large" {
   stops = [Stop { position: most / 2 }, Stop { position: -1 }]
-  expect sweep(stops, 0) fails :distances
-  expect least_waiting(stops, 0) fails :distances
-  expect meet_deadlines(stops, 0) fails TooLarge.distances
-  expect fewest_late(stops, 0, 0) fails TooLarge.distances
+  usual = each<Direction?>(none, :down, :up)
+  expect sweep(stops, 0, usual) fails :distances
+  expect least_waiting(stops, 0, usual) fails :distances
+  expect meet_deadlines(stops, 0, usual) fails TooLarge.distances
+  expect fewest_late(stops, 0, 0, usual) fails TooLarge.distances
 }
 
 test "every call says that the weights are too large" {
   stops = [Stop { position: 1, weight: most }, Stop { position: 2 }]
-  expect sweep(stops, 0) fails :weights
-  expect least_waiting(stops, 0) fails :weights
-  expect meet_deadlines(stops, 0) fails TooLarge.weights
-  expect fewest_late(stops, 0, 0) fails TooLarge.weights
+  usual = each<Direction?>(none, :down, :up)
+  expect sweep(stops, 0, usual) fails :weights
+  expect least_waiting(stops, 0, usual) fails :weights
+  expect meet_deadlines(stops, 0, usual) fails TooLarge.weights
+  expect fewest_late(stops, 0, 0, usual) fails TooLarge.weights
 }
 
 test "each failure's message names its cause" {

@@ -1,8 +1,10 @@
 import linestops {
-  GaveUp, Impossible, Route, Stop, fewest_late, least_waiting, meet_deadlines, sweep,
+  Direction, GaveUp, Impossible, Route, Stop, fewest_late, least_waiting, meet_deadlines, sweep,
 }
 import random
 import ./model { FullScore, Near, Sample, example, expect_truthful, stops_of }
+
+const ways: List<Direction?> = [none, :down, :up]
 
 fn stop(position: Int, weight: Int, deadline: Int? = none) -> Stop {
   Stop { position, weight, deadline }
@@ -92,13 +94,16 @@ fn has_score(route: Route, score: FullScore) -> Bool {
   route.late().size == score.0 and route.waiting == score.1 and route.distance == score.2
 }
 
-// Expects a truthful route with this score, which is the sweep if the sweep has it too.
+// Expects a truthful route with this score, which is the sweep if the sweep has it too. That goes
+// for no direction and for each.
 fn expect_best(stops: [Stop], start: Int, score: FullScore) {
-  plan = fewest_late(stops, start)
-  expect has_score(plan.route, score)
-  expect_truthful(plan.route, stops, start)
-  expect plan.sweep == sweep(stops, start)
-  expect plan.route == plan.sweep or not has_score(plan.sweep, score)
+  for usual in ways {
+    plan = fewest_late(stops, start, usual: usual)
+    expect has_score(plan.route, score)
+    expect_truthful(plan.route, stops, start)
+    expect plan.sweep == sweep(stops, start, usual)
+    expect plan.route == plan.sweep or not has_score(plan.sweep, score)
+  }
 }
 
 test "it agrees with trying every order" (samples: List<Sample>, start: Near) {
@@ -133,12 +138,16 @@ test "it gives up on 500 stops at the lowest limit" {
   expect fewest_late(five_hundred(), 50_000, 0) fails GaveUp { effort_limit: 0 }
 }
 
-test "raising the limit only turns giving up into a route" (samples: List<Sample>, start: Near) {
+test "raising the limit only turns giving up into a route" (
+  samples: List<Sample>,
+  start: Near,
+  usual: Direction?,
+) {
   stops = stops_of(samples)
-  unlimited = fewest_late(stops, start, Int.max_value())
+  unlimited = fewest_late(stops, start, Int.max_value(), usual)
   var has_answered = false
   for limit in 0..1000 by 20 {
-    plan = fewest_late(stops, start, limit) catch GaveUp(gave_up) {
+    plan = fewest_late(stops, start, limit, usual) catch GaveUp(gave_up) {
       expect not has_answered and gave_up.effort_limit == limit
       continue
     }
@@ -189,4 +198,73 @@ test "it answers ordinary lists of 500 stops with a tenth of the default limit" 
 
   route = fewest_late(stops, 50_000, linestops.default_effort_limit / 10).route
   expect route.late().size < least_waiting(stops, 50_000).route.late().size
+}
+
+test "it's measured against the usual sweep, and may set out the other way" {
+  plan = fewest_late(example(50), 0, usual: :up)
+  expect plan.sweep.order() == [2, 3, 1, 0]
+  expect plan.sweep.distance == 100 and plan.sweep.waiting == 990
+  expect plan.route.order() == [1, 2, 3, 0]
+  expect plan.waiting_saved() == 752 and plan.extra_distance() == 4
+  expect fewest_late(example(50), 0, usual: :down) == fewest_late(example(50), 0)
+}
+
+test "a full tie goes to the usual sweep" {
+  due = each<Int?>(none, 2)
+  stops = [stop(-1, 1, due), stop(1, 1, due)]
+  plan = fewest_late(stops, 0, usual: :up)
+  expect plan.route == plan.sweep and plan.route.order() == [1, 0]
+  expect arrivals(plan.route) == [1, 3] and plan.route.turns == [1]
+  expect fewest_late(stops, 0, usual: each<Direction?>(none, :down)).route.order() == [0, 1]
+}
+
+test "a usual sweep that waits least but is late is given up, with no effort" {
+  limit = each(0, linestops.default_effort_limit)
+  plan = fewest_late([stop(-1, 1, 1), stop(1, 1)], 0, limit, :up)
+  expect plan.sweep.order() == [1, 0] and late_stops(plan.sweep) == [0]
+  expect plan.route.order() == [0, 1] and late_stops(plan.route) == []
+  expect plan.waiting_saved() == 0 and plan.extra_distance() == 0
+}
+
+test "a usual sweep that waits least and is on time takes no effort" {
+  stops = [stop(-1, 1), stop(1, 1, 1)]
+  plan = fewest_late(stops, 0, 0, :up)
+  expect plan.route == plan.sweep and plan.route.order() == [1, 0]
+  expect fewest_late(stops, 0, 0) fails GaveUp { .. }
+}
+
+test "the usual sweep goes straight the other way if no stop lies its way" {
+  plan = fewest_late([stop(-7, 1), stop(-3, 2), stop(0, 1)], 0, usual: :up)
+  expect plan.route == plan.sweep and plan.route.order() == [2, 1, 0]
+  expect arrivals(plan.route) == [0, 3, 7] and plan.route.turns == []
+}
+
+test "a direction can be given with a limit or without" {
+  stops = [stop(96, 50, 4), stop(106, 0, 6), stop(106, 0, 13), stop(106, 1, 14), stop(100, 1, -1)]
+  plan = fewest_late(stops, 100, usual: :up)
+  expect plan.route == plan.sweep and plan.route.order() == [4, 1, 2, 3, 0]
+  expect late_stops(plan.route) == [4, 0]
+  expect fewest_late(stops, 100, 1000, :up) == plan
+  expect fewest_late(stops, 100, effort_limit: 1000, usual: :up) == plan
+  expect meet_deadlines(stops, 100, :up) fails Impossible {}
+}
+
+// With few positions and weights, a sweep often ties with the least-waiting route.
+test "a direction never makes it give up, and only changes the route to the sweep" {
+  var rng = random.new(13), answers = 0
+  for _ in 0..5000 {
+    stops = List.filled_by(2 + rng.below(4), _ => {
+      stop(rng.below(7) - 3, rng.below(3), if rng.below(2) == 0 { rng.below(8) } else { none })
+    })
+
+    limit = rng.below(2) * rng.below(150)
+    untold = fewest_late(stops, 0, limit) catch GaveUp(_) { continue }
+    answers += 1
+    for usual in Direction.all {
+      plan = fewest_late(stops, 0, limit, usual)
+      expect plan.route == untold.route or plan.route == plan.sweep
+    }
+  }
+
+  expect 1000 <= answers <= 4900
 }
