@@ -251,7 +251,8 @@ pub fn fewest_late(
   }
 
   line = Track.new(stops, start)
-  swept = line.sweep(usual else line.nearer_end())
+  first = usual else line.nearer_end()
+  swept = line.sweep(first)
   least = line.follow(least_waiting_order(line))
   proof route_is_late_for_hopeless(swept, stops, start)
   proof route_is_late_for_hopeless(least, stops, start)
@@ -284,7 +285,13 @@ pub fn fewest_late(
   }
 
   best = line.follow(fewest_late_order(line, effort_limit) else fail GaveUp { effort_limit })
-  Plan { route: if score(best) < score(swept) { best } else { swept }, sweep: swept }
+
+  // Keeping `swept` until now would add to the search's peak memory.
+  swept_again = line.sweep(first)
+  Plan {
+    route: if score(best) < score(swept_again) { best } else { swept_again },
+    sweep: swept_again,
+  }
 }
 
 // The stop is late, but wouldn't have been if the traveler had gone straight to it.

@@ -50,7 +50,27 @@ fn main() {
     panic("the deadlines weren't met by turning at each stop")
   }
 
+  try_usual_sweep(edit rng)
   try_fewest_late(scattered, least, edit rng)
+}
+
+// The two sweeps tie, and only the one that sets out down meets the deadline.
+fn try_usual_sweep(edit rng: random.Rng) {
+  half = count / 2
+  var stops = List.filled_by(count, index => Stop {
+    position: if index < half { -1 - index } else { 1 + index - half },
+  })
+
+  stops[0].deadline = 1
+  rng.shuffle(edit stops)
+  least = timed("least waiting, told up", () => linestops.least_waiting(stops, 0, :up).route)
+  if least.turns != [half] { panic("the tie didn't go to the usual sweep") }
+
+  on_time = timed("deadlines, told up", () => linestops.meet_deadlines(stops, 0, :up).route)
+  if on_time.turns != [-half] { panic("the deadline call kept a sweep that's late") }
+
+  fewest = timed("fewest late, told up", () => linestops.fewest_late(stops, 0, 0, :up).route)
+  if fewest.turns != [-half] { panic("fewest late kept a sweep that's late") }
 }
 
 fn try_fewest_late(scattered: [Stop], least: Route, edit rng: random.Rng) {
