@@ -47,6 +47,9 @@ demo/main.stet is a longer example.
 | `meet_deadlines(stops, start)` | A Plan that meets every deadline and finishes soonest. It ignores weights, and fails with `Impossible` if no order meets them. |
 | `fewest_late(stops, start)` | A Plan with the fewest late stops, of those the least waiting, and of those the least distance. It fails with `GaveUp` if that takes too much effort. A third argument, `effort_limit`, says how much. |
 
+The three planning calls also take `usual: :down` or `usual: :up`, to
+[plan against your usual sweep](#planning-against-your-usual-sweep).
+
 Choose by what matters:
 - Only the distance: `sweep`.
 - The waiting, and no deadlines: `least_waiting`.
@@ -60,7 +63,8 @@ Choose by what matters:
 - A **Route** has `visits` (each with the stop's `index` in your list, the `stop` and its `arrival`),
   `turns` (positions), `distance` and `waiting`. `order()` gives just the indexes, and `late()` the
   visits that miss their deadlines.
-- A **Plan** has the `route` and the plain `sweep`. `waiting_saved()` and `extra_distance()` compare them.
+- A **Plan** has the `route` and a `sweep`, which is the plain one, to the nearer end first, unless you
+  give a direction. `waiting_saved()` and `extra_distance()` compare them.
 
 All numbers are whole, so choose a unit that's small enough, such as millimeters. The traveler starts
 at time 0, covers one unit of distance in one unit of time, and stays at the last stop. So give a
@@ -68,13 +72,36 @@ deadline as the distance that could be traveled by then. Arriving at the deadlin
 
 For `least_waiting`, waiting comes first: no saving in distance is worth any more waiting. Among the
 orders that wait least, it's distance that counts, and not the number of turns. If several orders
-tie in both waiting and distance, and the plain sweep isn't among them, any of them may be returned.
+tie in both waiting and distance, and the Plan's sweep isn't among them, any of them may be returned.
 The same goes for `meet_deadlines`, if several orders are on time and finish equally soon, and
 for `fewest_late`, if several tie in late stops, waiting and distance.
 
 Each call fails with `TooLarge` if the weights, or the round trips from the start to each stop, add up
 to more than an Int holds (about 9.2 × 10^18). All but `fewest_late` take O(n log n) time and O(n)
 memory: a million stops take about a quarter of a second, in a program that peaks near 300 MB.
+
+## Planning against your usual sweep
+Many cranes and pickers always set out the same way, whichever end is nearer. Give that way as
+`usual`, and the plan is measured against the sweep that your site really runs. With the stops above:
+
+    plan = linestops.least_waiting(stops, 0, usual: :up)
+    Console.print("{plan.sweep.order()}")  // [2, 3, 1, 0]
+    Console.print("{plan.route.order()}")  // [1, 2, 0, 3]
+    Console.print("{plan.waiting_saved()} saved, {plan.extra_distance()} farther")  // 780 saved, -10 farther
+
+    on_time = linestops.meet_deadlines(stops, 0, usual: :up)  // The route is that sweep.
+    both = linestops.fewest_late(stops, 0, usual: :up)
+    limited = linestops.fewest_late(stops, 0, effort_limit: 1000, usual: :up)
+
+- The Plan's `sweep` is what `sweep(stops, start, usual)` returns. If no stop lies that way, it goes
+  straight the other way.
+- `waiting_saved()` and `extra_distance()` are measured against that sweep, and either may be negative.
+- The direction doesn't bind the route, which may set out either way, and is as good as without it.
+- The crew isn't sent off its sweep for no gain: if that sweep is as good as the best order, it's the
+  route. Each call judges that by its own measure. So `least_waiting` keeps a sweep that ties even if
+  it's late, and `meet_deadlines` leaves one that's on time if another order finishes sooner.
+- A direction never makes a call fail. A list is too large, or its deadlines impossible, with it or
+  without, and `fewest_late` never needs more effort.
 
 ## Deadlines and waiting together
 `fewest_late` never fails because deadlines can't be met. A late stop is still served when it's first
@@ -97,7 +124,7 @@ a route, and changes nothing else. Each million allows up to about a tenth of a 
 
 | List | With the default limit |
 |-|-|
-| The least-waiting route has no late stop, or only ones that can never be on time | It takes no effort, so any limit will do. A million stops take about a quarter of a second. |
+| The least-waiting route, with your direction or with none, has no late stop, or only ones that can never be on time | It takes no effort, so any limit will do. A million stops take about a quarter of a second. |
 | At most 20 different positions | It's always answered. |
 | 500 stops over 100,000 units, with a deadline on a quarter of them | It typically takes 0.02 s, and an effort of a million or two. The limit is reached at around 2,000 such stops. |
 | Any list of up to a million stops | The hardest that were tried ended within 3 s and about 500 MB. |
@@ -124,26 +151,28 @@ Of each call:
 - `sweep` serves the stops at the start, then those that lie the way it was told, and then the rest,
   nearest first on each side. It turns at most once. If it isn't told, it goes toward the nearer end,
   or down if they're equally far, and then no order is shorter.
-- A Plan's `sweep` is just what `sweep(stops, start)` returns.
+- A Plan's `sweep` is just what `sweep(stops, start, usual)` returns, or `sweep(stops, start)` if no
+  direction is given. Below, "the sweep" is that one, and each rule holds with a direction or without.
 - No order of the stops has a lower weighted total than `least_waiting`'s route, and no order that
-  waits as little is shorter. That route is the sweep unless it waits less.
+  waits as little is shorter. That route is the sweep unless it waits less, or as little and is shorter.
 - `meet_deadlines` serves no stop late, and no order that's on time finishes sooner. Its route is the
-  sweep if the sweep is on time.
+  sweep if the sweep is on time and finishes as soon, as an on-time plain sweep always does.
 - It fails with `Impossible` only when no order meets all the deadlines.
 - No order beats `fewest_late`'s route: none has fewer late stops, none with as few waits less, and
   none that ties in both is shorter. If any order meets every deadline, so does that route. It's the
   sweep unless it beats the sweep.
 - `fewest_late` doesn't give up, whatever the limit, if the least-waiting route's only late stops are
-  ones that would be late even if the traveler went straight to them. With the default limit or a
-  higher one, it doesn't give up on stops that are at 20 different positions or fewer.
+  ones that would be late even if the traveler went straight to them. That route may be the one
+  for the same direction or for none. With the default limit or a higher one, it doesn't give up on
+  stops that are at 20 different positions or fewer.
 - The four calls always end and never panic. They fail with `TooLarge` exactly as said above.
 
 Of the helpers:
 - `order()` gives each visit's index. `is_late()` is true just when a visit comes after its deadline,
   and `late()` lists just those visits, in order.
 - `waiting_saved()` is the sweep's waiting less the route's, and `extra_distance()` is the route's
-  distance less the sweep's. On a Plan that a call returned, neither overflows, and `extra_distance()`
-  is never negative.
+  distance less the sweep's. On a Plan that a call returned, neither overflows. If the call was given
+  no direction, `extra_distance()` is never negative.
 
 The claims are in linestops.stet and route.stet, the terms that they use are in rules.stet, and the
 reasoning is in proofs/. The proofs stop at the values that the calls return. Nothing says that a
@@ -161,6 +190,7 @@ release refuses these calls under `must not panic`.
 - Whether a `TooLarge` blames the distances or the weights, and the words of each failure's message.
 - That `fewest_late` does give up at its limit, that ordinary lists of 500 stops stay well below the
   default, and that raising the limit changes nothing but giving up.
+- That a direction never makes `fewest_late` give up on a list that it has to search.
 - The time and memory above, which were measured with test/large.stet and, for `fewest_late`, on
   other lists too. That script runs a million stops and prints the times, but sets no limit on them.
 

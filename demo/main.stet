@@ -31,6 +31,11 @@ fn main() {
   print_route("Least waiting", plan.route)
   Console.print("  That saves {plan.waiting_saved()}, and goes {plan.extra_distance()} m farther.")
 
+  // This picker's habit is to set out up the aisle, though the lower end is nearer.
+  by_habit = linestops.least_waiting(stops, start, usual: :up)
+  print_route("The picker's usual sweep", by_habit.sweep)
+  Console.print("  Against that, least waiting saves {by_habit.waiting_saved()}.")
+
   on_time = linestops.meet_deadlines(stops, start) catch linestops.Impossible(_) {
     Console.print("No order meets the deadlines.")
     return
