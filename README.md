@@ -190,7 +190,7 @@ release refuses these calls under `must not panic`.
 - Whether a `TooLarge` blames the distances or the weights, and the words of each failure's message.
 - That `fewest_late` does give up at its limit, that ordinary lists of 500 stops stay well below the
   default, and that raising the limit changes nothing but giving up.
-- That a direction never makes `fewest_late` give up on a list that it has to search.
+- That `fewest_late` never gives up with a direction where its search would have finished without one.
 - The time and memory above, which were measured with test/large.stet and, for `fewest_late`, on
   other lists too. That script runs a million stops and prints the times, but sets no limit on them.
 

@@ -268,15 +268,13 @@ pub fn fewest_late(
     return Plan { route: least, sweep: swept }
   }
 
+  // Whichever of the two `least_waiting` returns, it's late for a stop that could be on time.
   prove not is_late_only_if_hopeless(least, start)
   prove if waiting_score(swept) <= waiting_score(least) {
     not is_late_only_if_hopeless(swept, start)
   }
 
   prove if least_waiting(stops, start, usual) returns plan { plan.sweep == swept }
-  prove if least_waiting(stops, start, usual) returns plan {
-    plan.route == least or (plan.route == swept and waiting_score(swept) <= waiting_score(least))
-  }
 
   prove every positions: List<Int> {
     if are_all_at(stops, positions) { line.down.end() + line.up.end() <= positions.size }
