@@ -156,16 +156,17 @@ Of each call:
 - No order of the stops has a lower weighted total than `least_waiting`'s route, and no order that
   waits as little is shorter. That route is the sweep unless it waits less, or as little and is shorter.
 - `meet_deadlines` serves no stop late, and no order that's on time finishes sooner. Its route is the
-  sweep if the sweep is on time and finishes as soon, as an on-time plain sweep always does.
-- It fails with `Impossible` only when no order meets all the deadlines.
+  sweep if the sweep is on time and finishes as soon. With no direction, being on time is enough.
+- `meet_deadlines` fails with `Impossible` only when no order meets all the deadlines.
 - No order beats `fewest_late`'s route: none has fewer late stops, none with as few waits less, and
   none that ties in both is shorter. If any order meets every deadline, so does that route. It's the
   sweep unless it beats the sweep.
-- `fewest_late` doesn't give up, whatever the limit, if the least-waiting route's only late stops are
-  ones that would be late even if the traveler went straight to them. That route may be the one
-  for the same direction or for none. With the default limit or a higher one, it doesn't give up on
-  stops that are at 20 different positions or fewer.
-- The four calls always end and never panic. They fail with `TooLarge` exactly as said above.
+- `fewest_late` doesn't give up in these two cases. In any other it may, even if every deadline can be met.
+  - The stops are at 20 different positions or fewer, and the limit is the default or higher.
+  - `least_waiting`, given the same direction or none, is on time for every stop that the traveler
+    could reach in time by going straight to it. Then any limit will do.
+- The four calls always end, and never panic unless you pass a negative `effort_limit`. They fail with
+  `TooLarge` just when the weights, or the round trips to the stops, add up to more than an Int holds.
 
 Of the helpers:
 - `order()` gives each visit's index. `is_late()` is true just when a visit comes after its deadline,
@@ -178,8 +179,9 @@ The claims are in linestops.stet and route.stet, the terms that they use are in 
 reasoning is in proofs/. The proofs stop at the values that the calls return. Nothing says that a
 Route or a Plan which you build or change yourself keeps these rules.
 
-To rely on the calls not panicking, write `claim never panics` on your function that makes them. A
-release refuses these calls under `must not panic`.
+The proof that the calls don't panic doesn't carry over to a program that adds this package. There,
+`claim never panics` on your function that makes them should be proved, but at present it isn't (bug 1
+in REVIEWS.md). A release refuses that claim, and also refuses these calls under `must not panic`.
 
 ## What's checked at run time
 - Making a Stop with a negative weight panics, and so does passing a negative `effort_limit`. Check
@@ -188,8 +190,9 @@ release refuses these calls under `must not panic`.
 
 ## What's only tested
 - Whether a `TooLarge` blames the distances or the weights, and the words of each failure's message.
-- That `fewest_late` does give up at its limit, that ordinary lists of 500 stops stay well below the
-  default, and that raising the limit changes nothing but giving up.
+- That `fewest_late` does give up at its limit, and that raising the limit changes nothing but giving up.
+- That 500 evenly spread stops stay well below the default limit. If they cluster near the start, and
+  the nearer ones weigh more, 500 can reach it.
 - That `fewest_late` never gives up with a direction where its search would have finished without one.
 - The time and memory above, which were measured with test/large.stet and, for `fewest_late`, on
   other lists too. That script runs a million stops and prints the times, but sets no limit on them.
