@@ -62,3 +62,51 @@ i is a multiple of 4.
 A single deadline can be enough to give up, too. From 0, take stops at -1, 2, -3, 4 and so on to 8,000,
 which all weigh 1, with only the one at 2 due, at time 2. The call gives up, though the upward sweep is on
 time and is the best route, and it does so even when it's told up.
+
+## 2027-01-09, of aae324a
+The code is the same as in the review above, so this one looked where that one didn't. No new bug was
+found. Bug 1 above is still open, and there's one more question for the owner.
+
+### What was tried
+All of it was run from separate projects that add the package.
+- 7,550 lists of 13 to 4,097 stops, through all four calls, told down, up and nothing, some in a release
+  build. Their deadlines came from a planted route: met exactly, missed by 1, or scattered around it.
+  Many had uneven numbers close to `TooLarge`, or lay at either end of the Ints. Every route was replayed,
+  and every answer agreed with a separate model. For `fewest_late` that model is exact up to 90 stops.
+  On the 550 longer lists, its route was only checked to be no worse than the sweep or the least-waiting
+  route, and to be on time just when some order is.
+- 840 more such lists through a second package that wraps this one, built for JavaScript and for
+  WebAssembly. Both agreed with the model.
+- The package before the last ticket (2f1faa1) against today's, with no direction, on 30,000 lists full
+  of ties. All 240,000 answers were identical, including the 30,210 that gave up at a low limit. On a
+  million stops, the best time of each call was within 2% of what it was.
+- Lists whose partial routes grow exponentially, since each position is twice as far out and half as
+  heavy as the one before. One of 34 stops is answered, and one of 36 gives up in a quarter of a second.
+  At limits of up to 270,000,000, time and memory kept to what README.md says.
+- A million stops in orders that are hard to sort, crowded onto a few positions, or nearly all on one
+  side. The slowest call took 2.1 s, and the program peaked near 440 MB.
+- Stops read from JSON, where a negative weight is refused, and a Plan written to JSON and read back.
+  Also 32 calls from concurrent tasks, a call in a `const`, and `stet release` and `stet publish` of the package.
+
+### More on bug 1
+It still happens as described, and `must only panic explicitly` in the caller doesn't help. Other claims
+do carry over: a caller proved that `fewest_late` ends, that `meet_deadlines` leaves nobody late, and
+that `least_waiting`'s `extra_distance()` isn't negative when it's given no direction.
+
+`stet publish DIR 1.0` passes, but says that programs which trust the package will have to prove the
+claims that they rely on. It gives six `malformed-claim` errors, for clauses that use terms from proofs/:
+deadlines.stet:35 and :142, lateness.stet:37 and :133, track.stet:195 and waiting.stet:186. Whether
+that has to do with bug 1 wasn't established.
+
+### For the owner to decide
+**Should README.md warn that rounding positions can hide late stops?** After `GaveUp`, it suggests
+"Round the positions so that there are fewer different ones". The Plan is then exact for the rounded
+list, so this isn't counted as a bug, but its `late()` can be empty while real deadlines are missed.
+
+Take the 500 clustered stops of the review above, which can all be on time. Round each position to the
+nearest 100, with halves going away from 0, and keep the deadlines.
+- `fewest_late` answers, and says that nobody is late. Served in that order at their real positions,
+  7 stops are late. Rounding to the nearest 10 makes 2 late, and to the nearest 1,000 makes 47 late,
+  and `late()` is empty each time.
+- Rounding every position away from the start erred the safe way on this list. At 100, the Plan lists
+  3 stops as late, and none really is.
