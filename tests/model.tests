@@ -190,3 +190,15 @@ pub fn best_full_score_by_times(stops: [Stop], start: Int) -> FullScore {
 
   scores.map((key, score) => (score.0, score.1, key.3)).min() else panic("no route was finished")
 }
+
+// Heavy stops cluster near the start, which is 0, and every fourth stop has a deadline.
+pub fn busy_aisle(size: Int = 500) -> List<Stop> {
+  List.filled_by(size, i => {
+    x = 1 + (i + 1) * (i + 1) / 5
+    Stop {
+      position: if i % 2 == 0 { x } else { -x },
+      weight: 1 + 100_000 / (x + 100),
+      deadline: if i % 4 == 0 { 5 * x } else { none },
+    }
+  })
+}
