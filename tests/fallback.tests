@@ -1,6 +1,8 @@
 // Follows README.md's advice on rounding and splitting a list, and then serves the real stops.
 import linestops { Route, Stop, fewest_late }
-import ./model { busy_aisle }
+import ./model { Near, Sample, busy_aisle, stops_of }
+
+type Step = Int where 1 <= it <= 8
 
 // README.md's way to round. A half goes away from 0.
 fn rounded(stops: [Stop], _start: Int, step: Int) -> List<Stop> {
@@ -51,4 +53,32 @@ test "splitting two stops doesn't hide that the second is late" {
   expect first.distance == 100 and first.late().is_empty()
   second = plan_part([Stop { position: -100, deadline: 250 }], 100, first.distance)
   expect first.distance + second.visits[0].arrival == 300 and second.late().size == 1
+}
+
+test "no stop is reached later than a rounded plan says" (
+  samples: List<Sample>,
+  start: Near,
+  step: Step,
+) {
+  stops = stops_of(samples)
+  route = fewest_late(rounded(stops, start, step), start).route
+  arrivals = real_arrivals(route, stops, start)
+  expect route.visits.all(visit => arrivals[visit.index] <= visit.arrival)
+}
+
+// With a step of 1, the parts aren't rounded.
+test "however a list is split and rounded, no stop that's shown as on time is late" (
+  parts: List<List<Sample>>,
+  start: Near,
+  step: Step,
+) {
+  var position = Int(start), traveled = 0
+  for samples in parts {
+    stops = stops_of(samples)
+    route = plan_part(rounded(stops, position, step), position, traveled)
+    arrivals = real_arrivals(route, stops, position).map(arrival => traveled + arrival)
+    expect hidden_late(route, stops, arrivals) == []
+    if route.visits.last() is some(last) { position = last.stop.position }
+    traveled += route.distance
+  }
 }
