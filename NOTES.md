@@ -23,6 +23,8 @@ None.
     comparisons with it are exact.
 12. A direction never makes a plan's route worse, and never makes a call fail that would succeed
     without it. A list is too large, or its deadlines impossible, whatever the direction.
+13. If a list is rounded or split as README.md says, no stop that the plans show as on time is really
+    late.
 
 ## Other rules
 - `least_waiting` ignores deadlines, and `meet_deadlines` ignores weights, even in a tie. From 0, with

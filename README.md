@@ -132,9 +132,30 @@ a route, and changes nothing else. Each million allows up to about a tenth of a 
 `GaveUp` says nothing about whether the deadlines can be met, and the call never returns a worse route
 in its place. If you get it, you can:
 - Raise the limit, if you have the time and the memory.
-- Round the positions so that there are fewer different ones, or split the list.
+- Round the positions so that there are fewer different ones, or split the list, but only
+  [by the rules below](#rounding-or-splitting-a-list).
 - Call `meet_deadlines`, which finds an on-time route if there is one, though it may wait more. If
   that's `Impossible`, `least_waiting` still gives a route, and its `late()` says who is late.
+
+### Rounding or splitting a list
+A plan is exact only for the list that was passed. If that was rounded, or is only a part, the plan
+needn't be best for your real list, and **its `late()` can be empty while real deadlines are missed.**
+Keep to these rules, and no stop that a plan shows as on time is really late.
+
+- **To round,** round each position away from the start, and never to the nearest. Leave a stop that's
+  at the start where it is, and keep the deadlines. Follow the plan's `turns`, and then go on to its last
+  position, serving each real stop when it's first passed. Then no stop is reached later than planned,
+  though one that's listed as late may be on time.
+
+  From 0, stops at 140 and -40 round to 200 and -100. If the plan turns at 200, it reaches them at
+  times 200 and 500, and the real stops are passed at 140 and 440.
+- **To split,** start each part where the one before ended, and take the distance already traveled, in
+  all the earlier parts, off its deadlines. That's because each plan's clock starts at 0.
+
+  If the first part ends at 100 after a `distance` of 100, plan the second from 100. A stop at -100
+  that's due at 250 is then due at 150, and is rightly listed as late.
+
+To do both, round each part away from its own start, and go by the end and the `distance` of its plan.
 
 ## What's proved
 These hold for every input, given that Stet's standard library does what it says and memory doesn't run out.
@@ -194,6 +215,7 @@ in REVIEWS.md). A release refuses that claim, and also refuses these calls under
 - That 500 evenly spread stops stay well below the default limit. If they cluster near the start, and
   the nearer ones weigh more, 500 can reach it.
 - That `fewest_late` never gives up with a direction where its search would have finished without one.
+- That the rules for rounding and splitting hide no late stop.
 - The time and memory above, which were measured with test/large.stet and, for `fewest_late`, on
   other lists too. That script runs a million stops and prints the times, but sets no limit on them.
 
