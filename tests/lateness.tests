@@ -2,7 +2,7 @@ import linestops {
   Direction, GaveUp, Impossible, Route, Stop, fewest_late, least_waiting, meet_deadlines, sweep,
 }
 import random
-import ./model { FullScore, Near, Sample, example, expect_truthful, stops_of }
+import ./model { FullScore, Near, Sample, busy_aisle, example, expect_truthful, stops_of }
 
 const ways: List<Direction?> = [none, :down, :up]
 
@@ -198,6 +198,21 @@ test "it answers ordinary lists of 500 stops with a tenth of the default limit" 
 
   route = fewest_late(stops, 50_000, linestops.default_effort_limit / 10).route
   expect route.late().size < least_waiting(stops, 50_000).route.late().size
+}
+
+test "it answers a busy aisle, whose heavy stops cluster near the start" {
+  set_time_limit(120s)
+  route = fewest_late(busy_aisle(), 0, usual: each<Direction?>(none, :down, :up)).route
+  expect has_score(route, (0, 264_272_963, 190_097))
+}
+
+test "it answers the busy aisle when that's reversed, mirrored and moved" {
+  stops = busy_aisle().reversed().map(near => Stop { ..near, position: 50_000 - near.position })
+  expect has_score(fewest_late(stops, 50_000).route, (0, 264_272_963, 190_097))
+}
+
+test "it gives up on the busy aisle at the lowest limit" {
+  expect fewest_late(busy_aisle(), 0, 0) fails GaveUp { effort_limit: 0 }
 }
 
 test "it's measured against the usual sweep, and may set out the other way" {
