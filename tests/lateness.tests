@@ -211,6 +211,24 @@ test "it answers the busy aisle when that's reversed, mirrored and moved" {
   expect has_score(fewest_late(stops, 50_000).route, (0, 264_272_963, 190_097))
 }
 
+// Deadlines that all lie on one side, as here, take more effort than those on both.
+test "it answers drawn aisles of 500 stops that cluster near the start" {
+  set_time_limit(120s)
+  var rng = random.new(each(0..6))
+  slack = 3 + rng.below(6)
+  stops = List.filled_by(500, i => {
+    x = 1 + rng.below(50_000).pow(2) / 50_000
+    Stop {
+      position: if i % 2 == 0 { x } else { -x },
+      weight: 1 + 100_000 / (x + 100),
+      deadline: if i % 4 == 0 { slack * x } else { none },
+    }
+  })
+
+  route = fewest_late(stops, 0).route
+  expect route.late().is_empty() and route.waiting < meet_deadlines(stops, 0).route.waiting
+}
+
 test "it gives up on the busy aisle at the lowest limit" {
   expect fewest_late(busy_aisle(), 0, 0) fails GaveUp { effort_limit: 0 }
 }
