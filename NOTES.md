@@ -17,14 +17,16 @@ None.
 9. `fewest_late` gives up at its limit on effort, and never returns a worse route instead. Raising
    the limit can turn giving up into a route, and changes nothing else.
 10. `fewest_late` never gives up if the least-waiting route has no late stop, whether that's the route
-    for the same direction or for none. With the default limit, it never gives up on a list with at
-    most 20 different positions.
+    for the same direction or for none. With the default limit, or any from 30,000,000 up, it never
+    gives up on a list with at most 20 different positions.
 11. A plan's sweep is just what `sweep` returns for the same direction, or for none, and both
     comparisons with it are exact.
 12. A direction never makes a plan's route worse, and never makes a call fail that would succeed
     without it. A list is too large, or its deadlines impossible, whatever the direction.
 13. If a list is rounded or split as README.md says, no stop that the plans show as on time is really
     late.
+14. With the default limit, `fewest_late` ends within about ten seconds and a gigabyte on any list of
+    up to a million stops, and answers the busy aisle of 500 stops in tests/model.tests.
 
 ## Other rules
 - `least_waiting` ignores deadlines, and `meet_deadlines` ignores weights, even in a tie. From 0, with

@@ -118,16 +118,19 @@ Effort is counted in partial routes: the ways of serving some of the stops that 
 keep. Each one that it has finished with counts as 1, and each that it's working on counts as 25,
 since those take more memory. No clock is read, so the same call always ends the same way.
 
-The limit is `default_effort_limit`, which is 30,000,000, unless you pass another, as in
+The limit is `default_effort_limit`, which is 60,000,000, unless you pass another, as in
 `fewest_late(stops, 0, effort_limit: 100_000_000)`. The lowest is 0. Raising it can turn giving up into
-a route, and changes nothing else. Each million allows up to about a tenth of a second and 10 MB.
+a route, and changes nothing else. Each million allows up to about 10 MB, and usually 0.05 s or less,
+though 0.15 s on the slowest lists.
 
 | List | With the default limit |
 |-|-|
 | The least-waiting route, with your direction or with none, has no late stop, or only ones that can never be on time | It takes no effort, so any limit will do. A million stops take about a quarter of a second. |
 | At most 20 different positions | It's always answered. |
-| 500 stops over 100,000 units, with a deadline on a quarter of them | It typically takes 0.02 s, and an effort of a million or two. The limit is reached at around 2,000 such stops. |
-| Any list of up to a million stops | The hardest that were tried ended within 3 s and about 500 MB. |
+| 500 stops spread evenly over 100,000 units, with a deadline on a quarter of them | It typically takes 0.02 s, and an effort of a million or two. The limit is reached at around 2,000 to 4,000 such stops. |
+| The same, but the stops cluster near the start, and the nearer ones weigh more | It typically takes a second or two, up to 450 MB, and an effort of 20 to 50 million. The limit is reached at about 540 such stops, and now and then at fewer. |
+| Thousands of different positions | **One deadline can be enough to give up, even if the sweep is the best route.** With stops at -1, 2, -3, 4 and so on, and only the one at 2 due, at time 2, it takes two seconds to answer 8,000 stops, and it gives up on 9,000. |
+| Any list of up to a million stops | The hardest that were tried ended within 10 s and 800 MB, and most within 4 s. |
 
 `GaveUp` says nothing about whether the deadlines can be met, and the call never returns a worse route
 in its place. If you get it, you can:
@@ -183,7 +186,7 @@ Of each call:
   none that ties in both is shorter. If any order meets every deadline, so does that route. It's the
   sweep unless it beats the sweep.
 - `fewest_late` doesn't give up in these two cases. In any other it may, even if every deadline can be met.
-  - The stops are at 20 different positions or fewer, and the limit is the default or higher.
+  - The stops are at 20 different positions or fewer, and the limit is 30,000,000 or more, as the default is.
   - `least_waiting`, given the same direction or none, is on time for every stop that the traveler
     could reach in time by going straight to it. Then any limit will do.
 - The four calls always end, and never panic unless you pass a negative `effort_limit`. They fail with
@@ -212,8 +215,7 @@ in REVIEWS.md). A release refuses that claim, and also refuses these calls under
 ## What's only tested
 - Whether a `TooLarge` blames the distances or the weights, and the words of each failure's message.
 - That `fewest_late` does give up at its limit, and that raising the limit changes nothing but giving up.
-- That 500 evenly spread stops stay well below the default limit. If they cluster near the start, and
-  the nearer ones weigh more, 500 can reach it.
+- How many stops reach the default limit, whether they're evenly spread or cluster near the start.
 - That `fewest_late` never gives up with a direction where its search would have finished without one.
 - That the rules for rounding and splitting hide no late stop.
 - The time and memory above, which were measured with test/large.stet and, for `fewest_late`, on

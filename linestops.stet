@@ -34,8 +34,9 @@ Impossible is Shown {
 // How much work `fewest_late` may do. It's counted in the partial routes that the search keeps.
 pub type Effort = Int where it >= 0
 
-// This is at most a few seconds' work, in well under a gigabyte.
-pub const default_effort_limit = 30_000_000
+// This is enough for 500 stops that cluster near the start. It's about as high as it can be, if the
+// hardest lists are to end within ten seconds and a gigabyte.
+pub const default_effort_limit = 60_000_000
 
 // The search reached its limit on effort. That says nothing about whether the deadlines can be met.
 pub data GaveUp { effort_limit: Effort }
@@ -231,9 +232,10 @@ pub fn fewest_late(
     succeeds
   }
 
-  // With the default limit, it doesn't give up on stops that are at no more than 20 positions.
+  // It doesn't give up on stops that are at no more than 20 positions, with the default limit or
+  // any from 30,000,000 up.
   claim every positions: List<Int> {
-    if effort_limit >= default_effort_limit
+    if effort_limit >= min(default_effort_limit, 30_000_000)
         and positions.size <= 20
         and are_all_at(stops, positions) {
       never fails GaveUp

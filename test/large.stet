@@ -52,6 +52,7 @@ fn main() {
 
   try_usual_sweep(edit rng)
   try_fewest_late(scattered, least, edit rng)
+  try_one_deadline()
 }
 
 // The two sweeps tie, and only the one that sets out down meets the deadline.
@@ -99,11 +100,42 @@ fn try_fewest_late(scattered: [Stop], least: Route, edit rng: random.Rng) {
     stop = Stop { position: index - count / 2, deadline: rng.below(2 * count) }
   }
 
+  expect_giving_up("a million different positions", stops)
+
+  // This is the slowest kind of list that's known. Every partial route searches a different long
+  // list of deadlines, and those don't all fit in the processor's cache.
+  for index, edit stop in stops {
+    stop = Stop {
+      position: alternating(1 + index % 12_000),
+      weight: 0,
+      deadline: (1 << 40) + index,
+    }
+  }
+
+  (stops[0].deadline, stops[1].deadline) = (1, 2)
+  expect_giving_up("crowded positions with distant deadlines", stops)
+}
+
+// The upward sweep is the best route, but it takes the whole search to show that.
+fn try_one_deadline() {
+  var stops = List.filled_by(9000, index => Stop { position: alternating(1 + index) })
+  stops[1].deadline = 2
+  expect_giving_up("9,000 stops with one deadline", stops)
+  if linestops.fewest_late(stops[..8000], 0).route != linestops.sweep(stops[..8000], 0, :up) {
+    panic("the first 8,000 of those stops weren't swept upward")
+  }
+}
+
+fn alternating(distance: Int) -> Int {
+  if distance % 2 == 0 { distance } else { -distance }
+}
+
+fn expect_giving_up(name: Str, stops: [Stop]) {
   began = Clock.monotonic()
   _ = linestops.fewest_late(stops, 0) catch linestops.GaveUp(_) {
-    Console.print("fewest late gave up in {Clock.monotonic() - began}")
+    Console.print("fewest late gave up on {name} in {Clock.monotonic() - began}")
     return
   }
 
-  panic("a million different positions didn't reach the default limit")
+  panic("{name} didn't reach the default limit")
 }

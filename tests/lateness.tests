@@ -186,8 +186,8 @@ test "saving one deadline can make a stop that's late already much later" {
   expect route.order() == [1, 0] and arrivals(route) == [1000, 2001] and late_stops(route) == [0]
 }
 
-// An ordinary list needs far less than the default limit, however tight its deadlines are.
-test "it answers ordinary lists of 500 stops with a tenth of the default limit" {
+// An evenly spread list needs far less than the default limit, however tight its deadlines are.
+test "it answers ordinary lists of 500 stops with a twentieth of the default limit" {
   latest = each(50_000, 200_000, 1_000_000)
   var rng = random.new(5)
   stops = List.filled_by(500, i => Stop {
@@ -196,7 +196,7 @@ test "it answers ordinary lists of 500 stops with a tenth of the default limit" 
     deadline: if i % 4 == 0 { rng.below(latest) } else { none },
   })
 
-  route = fewest_late(stops, 50_000, linestops.default_effort_limit / 10).route
+  route = fewest_late(stops, 50_000, linestops.default_effort_limit / 20).route
   expect route.late().size < least_waiting(stops, 50_000).route.late().size
 }
 
@@ -207,6 +207,7 @@ test "it answers a busy aisle, whose heavy stops cluster near the start" {
 }
 
 test "it answers the busy aisle when that's reversed, mirrored and moved" {
+  set_time_limit(120s)
   stops = busy_aisle().reversed().map(near => Stop { ..near, position: 50_000 - near.position })
   expect has_score(fewest_late(stops, 50_000).route, (0, 264_272_963, 190_097))
 }
@@ -227,6 +228,12 @@ test "it answers drawn aisles of 500 stops that cluster near the start" {
 
   route = fewest_late(stops, 0).route
   expect route.late().is_empty() and route.waiting < meet_deadlines(stops, 0).route.waiting
+}
+
+test "the busy aisle reaches the default limit at about 540 stops" {
+  set_time_limit(120s)
+  expect fewest_late(busy_aisle(530), 0).route.late().is_empty()
+  expect fewest_late(busy_aisle(540), 0) fails GaveUp { .. }
 }
 
 test "it gives up on the busy aisle at the lowest limit" {
