@@ -203,9 +203,20 @@ The claims are in linestops.stet and route.stet, the terms that they use are in 
 reasoning is in proofs/. The proofs stop at the values that the calls return. Nothing says that a
 Route or a Plan which you build or change yourself keeps these rules.
 
-The proof that the calls don't panic doesn't carry over to a program that adds this package. There,
-`claim never panics` on your function that makes them should be proved, but at present it isn't (bug 1
-in REVIEWS.md). A release refuses that claim, and also refuses these calls under `must not panic`.
+### Relying on the calls not to panic
+Write `claim never panics` on your function that makes them. Your program's `stet prove` and
+`stet release` then prove it, which takes up to a minute the first time.
+
+    pub fn compare(stops: [Stop], start: Int) -> (i128, Int)? {
+      claim never panics
+
+      plan = linestops.fewest_late(stops, start) catch _ { return none }
+      (plan.waiting_saved(), plan.extra_distance())
+    }
+
+That works for each of the four calls, with a direction or without, and for both comparisons on a Plan
+that the call returned. If you take a limit as a parameter, make it a `linestops.Effort`.
+test/caller.sh builds such a program. A release still refuses these calls under `must not panic`.
 
 ## What's checked at run time
 - Making a Stop with a negative weight panics, and so does passing a negative `effort_limit`. Check

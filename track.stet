@@ -70,7 +70,11 @@ pub fn Track.new(stops: [Stop], start: Int) -> Track fails TooLarge {
   claim if succeeds { result.stops == stops and result.start == start }
 
   check_numbers(stops, start)
-  entries = List.filled_by(stops.size, index => Entry { index, stop: stops[index] })
+
+  // A program that adds the package can't prove that an index in `List.filled_by` is in range.
+  var entries = List<Entry>()
+  entries.reserve(stops.size)
+  for index, stop in stops { entries.push(Entry { index, stop }) }
   prove stops_in(entries) == stops
   at_start = entries.filter(entry => entry.stop.position == start)
   down = Side.new(entries, start, :down)
@@ -87,7 +91,10 @@ fn check_numbers(stops: [Stop], start: Int) fails TooLarge {
   claim succeeds == numbers_fit(stops, start)
 
   var trips = i128(0), weight = i128(0)
-  for stop in stops {
+  for done, stop in stops {
+    // A program that adds the package needs this to prove that the sum can't overflow.
+    invariant 0 <= trips <= done * (1 << 65)
+
     trips += 2 * (i128(stop.position) - start).abs()
     weight += stop.weight
   }

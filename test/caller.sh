@@ -41,10 +41,11 @@ pub fn on_time(stops: [Stop], start: Int, usual: Direction?) -> (i128, Int) {
   (plan.waiting_saved(), plan.extra_distance())
 }
 
-pub fn fewest(stops: [Stop], start: Int) -> (i128, Int) {
+// This is README.md's example.
+pub fn compare(stops: [Stop], start: Int) -> (i128, Int)? {
   claim never panics
 
-  plan = linestops.fewest_late(stops, start) catch _ { return (0, 0) }
+  plan = linestops.fewest_late(stops, start) catch _ { return none }
   (plan.waiting_saved(), plan.extra_distance())
 }
 
@@ -66,7 +67,7 @@ fn main() {
 
   Console.print("{go(stops, start)} {swept(stops, start, :up)}")
   Console.print("{least(stops, start, none)} {on_time(stops, start, :up)}")
-  Console.print("{fewest(stops, start)} {limited(stops, start, 1000, :up)}")
+  Console.print("{compare(stops, start) else (0, 0)} {limited(stops, start, 1000, :up)}")
 }
 END
 
