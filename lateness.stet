@@ -13,8 +13,7 @@ import ./proofs/moves {
   score_of_moves, standing, stops_at, tally, tally_fits, weight_left_fits,
 }
 import ./proofs/passing { no_moves_beat, no_order_beats_the_moves }
-import ./proofs/turns { grows_outward }
-import ./rules { full_score, gap, stops_in }
+import ./rules { full_score, gap, grows_outward, stops_in }
 import ./stop { Direction, Entry, Stop }
 import ./track { Side, Track, distances_fit, has_ties_in_order }
 import ./waiting { weights_beyond }

@@ -1,9 +1,9 @@
 // Works out what happens when stops are served in a given order.
-import ./proofs/turns { corners_are_exact, corners_of, grows_outward, is_first_reached_when_served }
+import ./proofs/turns { corners_are_exact, corners_of, is_first_reached_when_served }
 import ./rules {
-  corners, duration, first_time_at, gap, has_exact_times, has_exact_turns, is_met, late_count,
-  late_visits, numbers_fit, position_after, round_trips, serves_in_passing, stops_in, total_waiting,
-  total_weight,
+  corners, duration, first_time_at, gap, grows_outward, has_exact_times, has_exact_turns, is_met,
+  late_count, late_visits, numbers_fit, position_after, round_trips, serves_in_passing, stops_in,
+  total_waiting, total_weight,
 }
 import ./stop { Direction, Entry, Stop, direction_between, distance_between }
 

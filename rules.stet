@@ -171,6 +171,20 @@ pub spec fn is_exact(route: Route, stops: [Stop], start: Int) -> Bool {
     and serves_in_passing(route, start)
 }
 
+// The position is outside the stretch that's visited by serving these stops.
+pub spec fn is_new(start: Int, order: [Stop], position: Int) -> Bool {
+  (position > start and every stop in order { position > stop.position })
+    or (position < start and every stop in order { position < stop.position })
+}
+
+// Each stop is where the traveler already is, or else makes the visited stretch longer.
+pub spec fn grows_outward(start: Int, order: [Stop]) -> Bool {
+  last = order.last() else return true
+  earlier = order[..order.size - 1]
+  grows_outward(start, earlier)
+    and (last.position == position_after(start, earlier) or is_new(start, earlier, last.position))
+}
+
 // How far the stops reach from the start in one direction, or 0 if none lies that way.
 pub spec fn reach(start: Int, direction: Direction, stops: [Stop]) -> Int {
   claim result >= 0 and every stop in stops { outward(start, direction, stop.position) <= result }

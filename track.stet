@@ -7,11 +7,12 @@ part proofs/track
 import ./proofs/moves { can_make, is_complete, order_after, reached }
 import ./proofs/orders { shortest_distance, stays_within }
 import ./proofs/runs
-import ./proofs/turns { corners_of, grows_outward }
+import ./proofs/turns { corners_of }
 import ./route { Route, travel }
 import ./rules {
-  corners, duration, gap, is_exact, is_met, is_on_time, is_sweep, is_swept, late_count, late_visits,
-  nearer_way, numbers_fit, outward, reach, round_trips, serves_each_once, stops_in, total_waiting,
+  corners, duration, gap, grows_outward, is_exact, is_met, is_on_time, is_sweep, is_swept,
+  late_count, late_visits, nearer_way, numbers_fit, outward, reach, round_trips, serves_each_once,
+  stops_in, total_waiting,
 }
 import ./stop { Direction, Entry, Stop, direction_between, distance_between }
 

@@ -18,8 +18,9 @@ import ./proofs/orders {
   added_waiting, are_sides_of, detour, direct_waiting, place_of, stays_within,
 }
 import ./proofs/runs
-import ./proofs/turns { grows_outward }
-import ./rules { duration, gap, nearer_way, position_after, stops_in, total_waiting, total_weight }
+import ./rules {
+  duration, gap, grows_outward, nearer_way, position_after, stops_in, total_waiting, total_weight,
+}
 import ./stop { Entry, Stop }
 import ./track { Side, Track, Trail, are_linked, go_together, has_ties_in_order, path, whole_path }
 
@@ -197,3 +198,5 @@ fn Search.settle(edit self, offer: Offer) {
 }
 
 fn Search.trail(self) -> Trail { Trail { side: @side, previous: @previous } }
+
+spec fn Search.is_done(self) -> Bool { @costs.size == @side.places.size }

@@ -1,13 +1,12 @@
 // What a series of moves comes to. Each move goes to the nearest unserved place in its direction.
 import ../rules {
-  duration, full_score, gap, is_met, late_count, position_after, round_trips, stops_in,
-  total_waiting, total_weight,
+  duration, full_score, gap, grows_outward, is_met, late_count, position_after, round_trips,
+  stops_in, total_waiting, total_weight,
 }
 import ../stop { Direction, Entry, Stop }
 import ../track { Side, Track, has_ties_in_order, run_has_ties_in_order, trips_grow, weight_splits }
 import ./orders { stays_within }
 import ./runs
-import ./turns { grows_outward }
 
 // This lets a claim be about every series of moves, however long.
 pub spec data Moves { list: List<Direction> }

@@ -1,9 +1,10 @@
 // What happens to the times and the waiting when an order is extended by a run along one side.
-import ../rules { duration, gap, is_met, is_on_time, position_after, stops_in, total_weight }
+import ../rules {
+  duration, gap, grows_outward, is_met, is_on_time, position_after, stops_in, total_weight,
+}
 import ../stop { Stop }
 import ../track { Side }
 import ./orders { added_waiting, stays_within }
-import ./turns { grows_outward }
 
 pub proof fn staying_costs_nothing(start: Int, total: Int, order: [Stop]) {
   require every stop in order { stop.position == start }

@@ -1,7 +1,7 @@
 // Driving from turn to turn is the same journey as driving from stop to stop.
 import ../rules {
-  duration, is_swept, outward, first_time_at, gap, is_reversal, length_through, position_after,
-  reverses_at_each,
+  duration, first_time_at, gap, grows_outward, is_new, is_reversal, is_swept, length_through,
+  outward, position_after, reverses_at_each,
 }
 import ../stop { Direction, Stop }
 
@@ -25,20 +25,6 @@ pub proof fn corners_are_exact(start: Int, order: [Stop]) {
   claim length_through(corners_of(start, order)) == duration(start, order)
 
   if order.size > 0 { corners_are_exact(start, order[..order.size - 1]) }
-}
-
-// The position is outside the stretch that's visited by serving these stops.
-pub spec fn is_new(start: Int, order: [Stop], position: Int) -> Bool {
-  (position > start and every stop in order { position > stop.position })
-    or (position < start and every stop in order { position < stop.position })
-}
-
-// Each stop is where the traveler already is, or else makes the visited stretch longer.
-pub spec fn grows_outward(start: Int, order: [Stop]) -> Bool {
-  last = order.last() else return true
-  earlier = order[..order.size - 1]
-  grows_outward(start, earlier)
-    and (last.position == position_after(start, earlier) or is_new(start, earlier, last.position))
 }
 
 // What one more stop does to the time at which a position is first reached.

@@ -1,7 +1,5 @@
 part of waiting
 
-spec fn Search.is_done(self) -> Bool { @costs.size == @side.places.size }
-
 // The cost of reaching a place after a turn on the other side, as an Offer counts it.
 spec fn Search.via(self, other: Search, turn: Int, place: Int) -> Int {
   require 0 <= turn < other.costs.size and 0 <= place < @side.places.size
