@@ -27,8 +27,10 @@ None.
     late.
 14. With the default limit, `fewest_late` ends within about ten seconds and a gigabyte on any list of
     up to a million stops, and answers the busy aisle of 500 stops in tests/model.tests.
-15. A program that adds the package can prove `claim never panics` of each call, and of both comparisons
-    on a plan that a call returned.
+15. A program that adds the package, without marking it `trusted`, can prove `claim never panics` of each
+    call, and of both comparisons on a plan that a call returned.
+16. The package publishes with no errors, and programs that trust it can assume its claims. So no type's
+    claim, and no `proved require`, uses a definition from proofs/.
 
 ## Other rules
 - `least_waiting` ignores deadlines, and `meet_deadlines` ignores weights, even in a tie. From 0, with

@@ -216,7 +216,11 @@ Write `claim never panics` on your function that makes them. Your program's `ste
 
 That works for each of the four calls, with a direction or without, and for both comparisons on a Plan
 that the call returned. If you take a limit as a parameter, make it a `linestops.Effort`.
-test/caller.sh builds such a program. A release still refuses these calls under `must not panic`.
+test/caller.sh builds such a program. There are two things that don't work:
+- A release refuses these calls under `must not panic`.
+- If you mark a published copy as `trusted` in your package.stet, `claim never panics` isn't proved, so
+  leave that word out if you need it. With it, your program takes the claims about what the calls
+  return on the author's word, without proving them again. slow/publish.sh proves such a program.
 
 ## What's checked at run time
 - Making a Stop with a negative weight panics, and so does passing a negative `effort_limit`. Check

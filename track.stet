@@ -4,7 +4,7 @@
 // route is then just a series of turns, on one side and the other.
 part proofs/track
 
-import ./proofs/moves { can_make, is_complete, order_after, reached }
+import ./proofs/moves { order_after }
 import ./proofs/orders { shortest_distance, stays_within }
 import ./proofs/runs
 import ./proofs/turns { corners_of }
@@ -14,6 +14,7 @@ import ./rules {
   late_count, late_visits, nearer_way, numbers_fit, outward, reach, round_trips, serves_each_once,
   stops_in, total_waiting,
 }
+import ./series { can_make, is_complete, reached }
 import ./stop { Direction, Entry, Stop, direction_between, distance_between }
 
 // The input's numbers are too large to work with exactly.

@@ -1,32 +1,15 @@
-// What a series of moves comes to. Each move goes to the nearest unserved place in its direction.
+// A series of moves makes an order, whose times, late stops and waiting are what its tally says.
 import ../rules {
   duration, full_score, gap, grows_outward, is_met, late_count, position_after, round_trips,
   stops_in, total_waiting, total_weight,
+}
+import ../series {
+  can_make, is_complete, late_among, reached, standing, stops_at, tally, weight_left,
 }
 import ../stop { Direction, Entry, Stop }
 import ../track { Side, Track, has_ties_in_order, run_has_ties_in_order, trips_grow, weight_splits }
 import ./orders { stays_within }
 import ./runs
-
-// This lets a claim be about every series of moves, however long.
-pub spec data Moves { list: List<Direction> }
-
-// The farthest place that the moves have reached in one direction.
-pub spec fn reached(moves: [Direction], direction: Direction) -> Int {
-  moves.count(move => move == direction)
-}
-
-// The end of the served stretch that the traveler stands at.
-pub spec fn heading(moves: [Direction]) -> Direction { moves.last() else :down }
-
-pub spec fn can_make(track: Track, moves: [Direction]) -> Bool {
-  reached(moves, :down) < track.down.places.size and reached(moves, :up) < track.up.places.size
-}
-
-pub spec fn is_complete(track: Track, moves: [Direction]) -> Bool {
-  reached(moves, :down) == track.down.places.size - 1
-    and reached(moves, :up) == track.up.places.size - 1
-}
 
 pub spec fn order_after(track: Track, moves: [Direction]) -> [Entry] {
   require can_make(track, moves)
@@ -34,53 +17,6 @@ pub spec fn order_after(track: Track, moves: [Direction]) -> [Entry] {
   move = moves.last() else return track.at_start
   place = reached(moves, move)
   order_after(track, moves[..moves.size - 1]) + track.side(move).run(place - 1, place)
-}
-
-// Where the traveler stands after the moves.
-pub spec fn standing(track: Track, moves: [Direction]) -> Int {
-  require can_make(track, moves)
-
-  if heading(moves) == :down {
-    track.start - track.down.places[reached(moves, :down)].distance
-  } else {
-    track.start + track.up.places[reached(moves, :up)].distance
-  }
-}
-
-// The weight of the stops that are still waiting after the moves.
-pub spec fn weight_left(track: Track, moves: [Direction]) -> Int {
-  require can_make(track, moves)
-
-  track.down.weight_beyond(reached(moves, :down)) + track.up.weight_beyond(reached(moves, :up))
-}
-
-// How many of these stops are late if they're all served at one time.
-pub spec fn late_among(stops: [Stop], time: Int) -> Int {
-  stops.count(stop => not is_met(stop, time))
-}
-
-pub spec fn stops_at(side: Side, place: Int) -> [Stop] {
-  require 0 < place < side.places.size
-
-  stops_in(side.run(place - 1, place))
-}
-
-// What the search keeps of a route, with no limits on the numbers.
-pub spec data Tally { time: Int, late: Int, waiting: Int }
-
-pub spec fn tally(track: Track, moves: [Direction]) -> Tally {
-  require can_make(track, moves)
-
-  move = moves.last() else return Tally { time: 0, late: 0, waiting: 0 }
-  earlier = moves[..moves.size - 1]
-  before = tally(track, earlier)
-  distance = gap(standing(track, earlier), standing(track, moves))
-  time = before.time + distance
-  Tally {
-    time,
-    late: before.late + late_among(stops_at(track.side(move), reached(moves, move)), time),
-    waiting: before.waiting + weight_left(track, earlier) * distance,
-  }
 }
 
 // The moves' count of late stops, their waiting and their distance.

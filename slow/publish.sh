@@ -7,8 +7,11 @@ set -eu
 work=$(mktemp -d)
 trap 'rm -rf "$work"' EXIT
 
+# Publishing leaves a package.proved in the package's folder, so it's done on a copy.
+cp -R . "$work/linestops"
+cd "$work/linestops"
 mkdir "$work/published"
-stet publish "$work/published" linestops 1.0 > "$work/report" 2>&1 || { cat "$work/report"; exit 1; }
+stet publish "$work/published" 1.0 > "$work/report" 2>&1 || { cat "$work/report"; exit 1; }
 cat "$work/report"
 grep 'Programs that trust linestops will assume its claims' "$work/report"
 if grep -E 'malformed-claim|will have to prove' "$work/report"; then exit 1; fi
