@@ -22,6 +22,19 @@ test "every call says that the weights are too large" {
   expect fewest_late(stops, 0, 0, usual) fails TooLarge.weights
 }
 
+test "every call blames the distances if the weights are too large as well" {
+  stops = [Stop { position: most / 2, weight: most }, Stop { position: -1 }]
+  expect sweep(stops, 0) fails :distances
+  expect least_waiting(stops, 0) fails :distances
+  expect meet_deadlines(stops, 0) fails TooLarge.distances
+  expect fewest_late(stops, 0) fails TooLarge.distances
+}
+
+test "a list that's too large is refused as that, even if a deadline can't be met" {
+  stops = [Stop { position: 1, weight: most, deadline: -1 }, Stop { position: 2 }]
+  expect meet_deadlines(stops, 0) fails TooLarge.weights
+}
+
 test "each failure's message names its cause" {
   expect "{Impossible {}}" == "no order meets all the deadlines"
   expect "{GaveUp { effort_limit: 500 }}" == "the search gave up at its effort limit of 500"

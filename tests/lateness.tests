@@ -1,5 +1,6 @@
 import linestops {
-  Direction, GaveUp, Impossible, Route, Stop, fewest_late, least_waiting, meet_deadlines, sweep,
+  Direction, Effort, GaveUp, Impossible, Route, Stop, fewest_late, least_waiting, meet_deadlines,
+  sweep,
 }
 import random
 import ./model { FullScore, Near, Sample, busy_aisle, example, expect_truthful, stops_of }
@@ -137,6 +138,16 @@ test "it agrees with keeping a route for every time, on longer lists" {
 test "it gives up on 500 stops at the lowest limit" {
   expect fewest_late(five_hundred(), 50_000, 0) fails GaveUp { effort_limit: 0 }
 }
+
+// That's 1 for the partial route that it has finished with, and 25 for each of the two after it.
+test "a search of two stops takes an effort of just 51" {
+  stops = [stop(-1, 1), stop(1, 1, 1)]
+  expect fewest_late(stops, 0, 50) fails GaveUp { effort_limit: 50 }
+  route = fewest_late(stops, 0, 51).route
+  expect route.order() == [1, 0] and late_stops(route) == []
+}
+
+test "a limit from outside can be checked" { expect Effort.of(0) == 0 and Effort.of(-1) is none }
 
 test "raising the limit only turns giving up into a route" (
   samples: List<Sample>,

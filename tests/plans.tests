@@ -1,0 +1,50 @@
+// Gives one list to all three planning calls, to show when each keeps the sweep.
+import linestops { Direction, GaveUp, Impossible, Stop, fewest_late, least_waiting, meet_deadlines }
+
+test "every call gives up a usual sweep that's only longer, and that takes no effort" {
+  stops = [-42, -53, -50].map(position => Stop { position, weight: 0 })
+  plans = [
+    least_waiting(stops, -50, :up),
+    meet_deadlines(stops, -50, :up),
+    fewest_late(stops, -50, 0, :up),
+  ]
+
+  for plan in plans {
+    expect plan.sweep.order() == [2, 0, 1] and plan.sweep.distance == 19
+    expect plan.route.order() == [2, 1, 0] and plan.route.turns == [-53]
+    expect plan.route.visits.map(visit => visit.arrival) == [0, 3, 14]
+    expect plan.waiting_saved() == 0 and plan.extra_distance() == -5
+  }
+}
+
+test "stops that are all at the start are served at once, and one that's overdue is late" {
+  stops = [
+    Stop { position: 7, weight: 3, deadline: 0 },
+    Stop { position: 7, weight: 0, deadline: -1 },
+    Stop { position: 7, weight: 2 },
+  ]
+
+  usual = each<Direction?>(none, :down, :up)
+  expect meet_deadlines(stops, 7, usual) fails Impossible {}
+  for route in [least_waiting(stops, 7, usual).route, fewest_late(stops, 7, 0, usual).route] {
+    expect route.order() == [0, 1, 2] and route.turns == []
+    expect route.visits.map(visit => visit.arrival) == [0, 0, 0]
+    expect route.late().map(visit => visit.index) == [1]
+  }
+}
+
+test "a usual sweep that's on time but waits more is only kept by the calls that heed deadlines" {
+  stops = [Stop { position: -2 }, Stop { position: 5, deadline: 5 }]
+  for plan in [meet_deadlines(stops, 0, :up), fewest_late(stops, 0, usual: :up)] {
+    expect plan.route == plan.sweep and plan.sweep.order() == [1, 0]
+    expect plan.route.visits.map(visit => visit.arrival) == [5, 12]
+  }
+
+  least = least_waiting(stops, 0, :up)
+  expect least.sweep.order() == [1, 0] and least.route.order() == [0, 1]
+  expect least.route.late().map(visit => visit.index) == [1]
+  expect least.waiting_saved() == 6 and least.extra_distance() == -3
+
+  // It takes the search to show that no order is on time and waits less.
+  expect fewest_late(stops, 0, 0, :up) fails GaveUp { effort_limit: 0 }
+}
