@@ -232,21 +232,31 @@ pub fn Track.zigzag(self, last_turn: Trail, finish: Trail) -> List<Entry> {
   claim is_permutation(result, @at_start + last_turn.side.entries + finish.side.entries)
 
   var near = last_turn, far = finish, place = near.side.end()
-  var backward = far.side.between(near.previous[place], far.side.end()).reversed()
+  var backward = List<Entry>()
+  backward.reserve(@at_start.size + @down.entries.size + @up.entries.size)
+  push_reversed(edit backward, far.side.between(near.previous[place], far.side.end()))
   while place > 0 {
     invariant go_together(near, far) and place < near.previous.size
     invariant path(near, far, place) + backward.reversed() == whole_path(last_turn, finish)
     decreases place + near.previous[place]
 
     turn = near.previous[place]
-    backward.append(near.side.between(far.previous[turn], place).reversed())
+    push_reversed(edit backward, near.side.between(far.previous[turn], place))
     (near, far, place) = (far, near, turn)
   }
 
   proof path_serves_its_stretch(last_turn, finish, last_turn.side.end())
   proof @zigzag_grows_outward(last_turn, finish)
   proof @zigzag_has_ties_in_order(last_turn, finish)
-  @at_start + backward.reversed()
+  push_reversed(edit backward, @at_start)
+  backward.reverse()
+  backward
+}
+
+fn push_reversed(edit list: List<Entry>, run: [Entry]) {
+  claim list == old list + run.reversed()
+
+  for entry in reverse run { list.push(entry) }
 }
 
 // Returns the order that makes these moves, each to the nearest unserved place in its direction.
