@@ -5,6 +5,7 @@ pub module
 
 import ./deadlines { on_time_order }
 import ./lateness { fewest_late_order }
+import ./plan { choose_route, waiting_score }
 import ./proofs/late { hopeless_count, hopeless_stops_are_late, route_is_late_for_hopeless }
 import ./proofs/orders { no_order_is_shorter, places_are_no_more_than_positions, shortest_distance }
 import ./route
@@ -22,6 +23,7 @@ pub type Weight = stop.Weight
 pub type Direction = stop.Direction
 pub type Route = route.Route
 pub type Visit = route.Visit
+pub type Plan = plan.Plan
 pub type TooLarge = track.TooLarge
 
 // No order meets all the deadlines.
@@ -43,26 +45,6 @@ pub data GaveUp { effort_limit: Effort }
 
 GaveUp is Shown {
   fn text(self) -> Text { "the search gave up at its effort limit of {@effort_limit}" }
-}
-
-// A route, beside a sweep of the same stops. That sets out the `usual` way if the call was given
-// one, and otherwise toward the nearer end.
-pub data Plan { route: Route, sweep: Route }
-
-// How much less weighted waiting the route has than the sweep. Meeting deadlines can make this
-// negative.
-pub fn Plan.waiting_saved(self) -> i128 {
-  claim @route.waiting + result == @sweep.waiting
-
-  @sweep.waiting - @route.waiting
-}
-
-// How much farther the route goes than the sweep. This can be negative if the sweep sets out toward
-// the farther end.
-pub fn Plan.extra_distance(self) -> Int {
-  claim @sweep.distance + result == @route.distance
-
-  @route.distance - @sweep.distance
 }
 
 // Goes to one end of the line and then to the other. Unless `first` says which way to set out, it
@@ -135,11 +117,7 @@ pub fn least_waiting(stops: [Stop], start: Int, usual: Direction? = none) -> Pla
 
   line = Track.new(stops, start)
   swept = line.sweep(usual else line.nearer_end())
-  best = line.follow(least_waiting_order(line))
-  Plan {
-    route: if waiting_score(best) < waiting_score(swept) { best } else { swept },
-    sweep: swept,
-  }
+  choose_route(line.follow(least_waiting_order(line)), swept, :least_waiting)
 }
 
 // Finds an order that meets every deadline, and finishes as soon as any such order can. It pays no
@@ -173,16 +151,8 @@ pub fn meet_deadlines(stops: [Stop], start: Int, usual: Direction? = none) -> Pl
 
   line = Track.new(stops, start)
   order = on_time_order(line) else fail Impossible {}
-  first = usual else line.nearer_end()
-  swept = line.sweep(first)
-  best = line.follow(order)
-
-  // The search itself settles a tie for the sweep to the nearer end, but not for the other.
-  prove if first == line.nearer_end() and swept.late().is_empty() { order == line.swept(first) }
-  keeps_sweep = first != line.nearer_end()
-    and swept.distance <= best.distance
-    and not swept.visits.any(visit => visit.is_late())
-  Plan { route: if keeps_sweep { swept } else { best }, sweep: swept }
+  swept = line.sweep(usual else line.nearer_end())
+  choose_route(line.follow(order), swept, :meet_deadlines)
 }
 
 // Finds an order with the fewest late stops, of those the lowest sum of weight times arrival, and
@@ -287,11 +257,7 @@ pub fn fewest_late(
   best = line.follow(fewest_late_order(line, effort_limit) else fail GaveUp { effort_limit })
 
   // Keeping `swept` until now would add to the search's peak memory.
-  swept_again = line.sweep(first)
-  Plan {
-    route: if score(best) < score(swept_again) { best } else { swept_again },
-    sweep: swept_again,
-  }
+  choose_route(best, line.sweep(first), :fewest_late)
 }
 
 // The stop is late, but wouldn't have been if the traveler had gone straight to it.
@@ -301,16 +267,6 @@ fn is_avoidably_late(visit: Visit, start: Int) -> Bool {
 
   visit.stop.deadline is some(deadline)
     and distance_between(start, visit.stop.position) <= deadline < visit.arrival
-}
-
-// Of two routes, `least_waiting` prefers the one with the lower score.
-fn waiting_score(route: Route) -> (i128, Int) { (route.waiting, route.distance) }
-
-// Of two routes, `fewest_late` prefers the one with the lower score.
-fn score(route: Route) -> (Int, i128, Int) {
-  claim result == route_score(route)
-
-  (route.visits.count(visit => visit.is_late()), route.waiting, route.distance)
 }
 
 // Both routes are exact. Comparing them never overflows, and the plain sweep is never the longer
