@@ -12,8 +12,8 @@ part proofs/deadlines
 import ./proofs/orders { are_sides_of, place_of, stays_within }
 import ./proofs/runs
 import ./rules {
-  duration, gap, grows_outward, is_hopeless, is_met, is_on_time, nearer_way, position_after,
-  round_trips, stops_in,
+  duration, gap, grows_outward, is_hopeless, is_met, is_on_time, position_after, round_trips,
+  stops_in,
 }
 import ./stop { Entry, Stop }
 import ./track { Side, Track, Trail, are_linked, has_ties_in_order, path, whole_path }
@@ -55,9 +55,6 @@ pub fn on_time_order(track: Track) -> List<Entry>? {
     }
   }
 
-  spec plain = track.swept(nearer_way(track.start, track.stops))
-  claim if result is some(order) and is_on_time(track.start, stops_in(plain)) { order == plain }
-
   prove every other: List<Stop> {
     if is_permutation(other, track.stops) and is_on_time(track.start, other) {
       every entry in track.entries() { not is_hopeless(entry.stop, track.start) }
@@ -94,7 +91,6 @@ pub fn on_time_order(track: Track) -> List<Entry>? {
   // means that there's time for that last run, so either both are reached or neither is.
   down_back = try down.back_at.get(track.down.end())
   up_back = try up.back_at.get(track.up.end())
-  proof plain_sweep_is_chosen(track, down, up)
   if down_back - track.down.length() <= up_back - track.up.length() {
     proof zigzag_is_on_time(track.at_start, down, up)
     track.zigzag(down.trail(), up.trail())

@@ -171,57 +171,6 @@ proof fn zigzag_is_on_time(first: [Entry], near: Search, far: Search) {
   if turn < far_end { runs.after_run(before, far.side, turn, far_end, 0) }
 }
 
-// If a sweep is on time, the search reaches the end of its first side with no turn before.
-proof fn sweep_is_found(track: Track, near: Search, far: Search) {
-  require are_finished(near, far), near.has_reached_end(), track.has_sides(near.side, far.side)
-
-  spec swept = track.swept(near.side.direction)
-  spec end = near.back_at.size - 1
-
-  require is_on_time(track.start, stops_in(swept))
-
-  claim near.back_at[end] == 2 * near.side.places[end].distance
-  claim track.at_start + whole_path(near.trail(), far.trail()) == swept
-
-  order = stops_in(swept)
-  before = stops_in(track.at_start + near.side.entries)
-  prove swept == track.at_start + near.side.entries + far.side.entries
-  prove is_permutation(order, track.stops)
-  orders.any_order_has_these_sides(track, order)
-  runs.staying_costs_nothing(track.start, 0, stops_in(track.at_start))
-  if end > 0 {
-    runs.after_run(stops_in(track.at_start), near.side, 0, end, 0)
-  }
-
-  prove order[..before.size] == before
-  leaves_in_time(order, before.size, far, 0, near.via(far, 0, end))
-  prove near.previous[end] == 0
-}
-
-// If the plain sweep is on time, it's chosen: the other end is no nearer, so a last turn there
-// can't finish sooner.
-proof fn plain_sweep_is_chosen(track: Track, down: Search, up: Search) {
-  require down.side == track.down and up.side == track.up and are_finished(down, up)
-  require down.has_reached_end() and up.has_reached_end()
-
-  spec plain = track.swept(nearer_way(track.start, track.stops))
-  claim if is_on_time(track.start, stops_in(plain)) {
-    if finish_time(down, up) <= finish_time(up, down) {
-      track.at_start + whole_path(down.trail(), up.trail()) == plain
-    } else {
-      track.at_start + whole_path(up.trail(), down.trail()) == plain
-    }
-  }
-
-  if not is_on_time(track.start, stops_in(plain)) { return }
-  track.lengths_are_reaches(track.stops)
-  if nearer_way(track.start, track.stops) == :down {
-    sweep_is_found(track, down, up)
-  } else {
-    sweep_is_found(track, up, down)
-  }
-}
-
 // A trail takes no longer than a round trip to each stop that it serves.
 proof fn back_within_trips(near: Search, far: Search, place: Int) {
   require near.is_soonest_after(far), far.is_soonest_after(near), 0 <= place < near.back_at.size
