@@ -3,18 +3,19 @@
 
 pub module
 
+part proofs/linestops
+
 import ./deadlines { on_time_order }
 import ./lateness { fewest_late_order }
 import ./plan { choose_route, waiting_score }
-import ./proofs/late { hopeless_count, hopeless_stops_are_late, route_is_late_for_hopeless }
 import ./proofs/orders { no_order_is_shorter, places_are_no_more_than_positions, shortest_distance }
 import ./route
 import ./rules {
-  are_all_at, duration, full_score, gap, is_exact, is_hopeless, is_late_only_if_hopeless, is_met,
-  is_on_time, is_sweep, late_count, late_visits, nearer_way, numbers_fit, route_score,
-  total_waiting,
+  are_all_at, duration, full_score, is_exact, is_late_only_if_hopeless, is_met, is_on_time,
+  is_sweep, late_count, late_visits, nearer_way, numbers_fit, route_score, total_waiting,
 }
-import ./stop { distance_between }
+import ./shortcut { plan_without_search }
+import ./stop
 import ./track { Track }
 import ./waiting { least_waiting_order }
 
@@ -105,16 +106,6 @@ pub fn least_waiting(stops: [Stop], start: Int, usual: Direction? = none) -> Pla
       or result.route == result.sweep
   }
 
-  // A direction changes the route only to a sweep that ties with it. `fewest_late` relies on this.
-  claim if succeeds
-      and Track.new(stops, start) returns same_line
-      and same_line.follow(least_waiting_order(same_line)) returns found {
-    result.route == found
-      or (usual is not none
-        and result.route == result.sweep
-        and waiting_score(result.sweep) <= waiting_score(found))
-  }
-
   line = Track.new(stops, start)
   swept = line.sweep(usual else line.nearer_end())
   choose_route(line.follow(least_waiting_order(line)), swept, :least_waiting)
@@ -203,7 +194,8 @@ pub fn fewest_late(
   }
 
   // It doesn't give up on stops that are at no more than 20 positions, with the default limit or
-  // any from 30,000,000 up.
+  // any from 30,000,000 up. README.md promises both, and the `min` keeps both in the claim whatever
+  // the default is. So lowering the default too far fails this proof.
   claim every positions: List<Int> {
     if effort_limit >= min(default_effort_limit, 30_000_000)
         and positions.size <= 20
@@ -212,61 +204,17 @@ pub fn fewest_late(
     }
   }
 
-  prove every order: List<Stop> {
-    if is_permutation(order, stops) { late_count(start, order) >= hopeless_count(start, stops) }
-  } by {
-    hopeless_stops_are_late(start, order)
-  }
-
-  prove every order: List<Stop> {
-    if is_on_time(start, order) { late_count(start, order) == 0 }
-  }
+  proof on_time_orders_have_none_late(start)
+  proof least_waiting_route_needs_no_search(stops, start, usual)
 
   line = Track.new(stops, start)
   first = usual else line.nearer_end()
-  swept = line.sweep(first)
-  least = line.follow(least_waiting_order(line))
-  proof route_is_late_for_hopeless(swept, stops, start)
-  proof route_is_late_for_hopeless(least, stops, start)
+  if plan_without_search(line, first) is some(plan) { return plan }
 
-  // Only an order with fewer late stops could beat one that waits least. If the sweep ties with
-  // `least`, either may be late where the other isn't, so both are tried.
-  if waiting_score(swept) <= waiting_score(least)
-      and not swept.visits.any(visit => is_avoidably_late(visit, start)) {
-    return Plan { route: swept, sweep: swept }
-  }
-
-  if not least.visits.any(visit => is_avoidably_late(visit, start)) {
-    return Plan { route: least, sweep: swept }
-  }
-
-  // Whichever of the two `least_waiting` returns, it's late for a stop that could be on time.
-  prove not is_late_only_if_hopeless(least, start)
-  prove if waiting_score(swept) <= waiting_score(least) {
-    not is_late_only_if_hopeless(swept, start)
-  }
-
-  prove if least_waiting(stops, start, usual) returns plan { plan.sweep == swept }
-
-  prove every positions: List<Int> {
-    if are_all_at(stops, positions) { line.down.end() + line.up.end() <= positions.size }
-  } by {
-    places_are_no_more_than_positions(line, positions)
-  }
-
-  best = line.follow(fewest_late_order(line, effort_limit) else fail GaveUp { effort_limit })
-
-  // Keeping `swept` until now would add to the search's peak memory.
-  choose_route(best, line.sweep(first), :fewest_late)
-}
-
-// The stop is late, but wouldn't have been if the traveler had gone straight to it.
-fn is_avoidably_late(visit: Visit, start: Int) -> Bool {
-  proved require gap(start, visit.stop.position) <= Int.max_value()
-  claim result == not (is_met(visit.stop, visit.arrival) or is_hopeless(visit.stop, start))
-
-  visit.stop.deadline is some(deadline)
-    and distance_between(start, visit.stop.position) <= deadline < visit.arrival
+  // No route is held during the search, since that would add to its peak memory.
+  proof few_positions_make_few_places(line)
+  order = fewest_late_order(line, effort_limit) else fail GaveUp { effort_limit }
+  choose_route(line.follow(order), line.sweep(first), :fewest_late)
 }
 
 // Both routes are exact. Comparing them never overflows, and the plain sweep is never the longer
