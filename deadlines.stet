@@ -12,8 +12,7 @@ part proofs/deadlines
 import ./proofs/orders { are_sides_of, place_of, stays_within }
 import ./proofs/runs
 import ./rules {
-  duration, gap, grows_outward, is_hopeless, is_met, is_on_time, position_after, round_trips,
-  stops_in,
+  duration, grows_outward, is_hopeless, is_met, is_on_time, position_after, round_trips, stops_in,
 }
 import ./stop { Entry, Stop }
 import ./track { Side, Track, Trail, are_linked, has_ties_in_order, path, whole_path }

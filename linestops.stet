@@ -16,6 +16,7 @@ import ./rules {
 }
 import ./shortcut { plan_without_search }
 import ./stop
+import ./too_large
 import ./track { Track }
 import ./waiting { least_waiting_order }
 
@@ -25,7 +26,7 @@ pub type Direction = stop.Direction
 pub type Route = route.Route
 pub type Visit = route.Visit
 pub type Plan = plan.Plan
-pub type TooLarge = track.TooLarge
+pub type TooLarge = too_large.TooLarge
 
 // No order meets all the deadlines.
 pub data Impossible {}

@@ -16,18 +16,7 @@ import ./rules {
 }
 import ./series { can_make, is_complete, reached }
 import ./stop { Direction, Entry, Stop, direction_between, distance_between }
-
-// The input's numbers are too large to work with exactly.
-pub type TooLarge = distances | weights
-
-TooLarge is Shown {
-  fn text(self) -> Text {
-    match self {
-      :distances => "the round trips from the start to each stop add up to more than an Int holds"
-      :weights => "the stops' weights add up to more than an Int holds"
-    }
-  }
-}
+import ./too_large { TooLarge, check_numbers }
 
 // Somewhere that the traveler could turn around: the start, or a position that has stops.
 pub data Place {
@@ -85,24 +74,6 @@ pub fn Track.new(stops: [Stop], start: Int) -> Track fails TooLarge {
   proof numbering_lists_each_once(entries, stops)
   proof reordering_lists_each_once(at_start + down.entries + up.entries, entries, stops)
   Track { stops: proof_only(stops), start, at_start, down, up }
-}
-
-// No order takes longer than going back to the start after every stop. So once this passes, any
-// order's times fit in an Int, and its weighted total fits in an i128.
-fn check_numbers(stops: [Stop], start: Int) fails TooLarge {
-  claim succeeds == numbers_fit(stops, start)
-
-  var trips = i128(0), weight = i128(0)
-  for done, stop in stops {
-    // A program that adds the package needs this to prove that the sum can't overflow.
-    invariant 0 <= trips <= done * (1 << 65)
-
-    trips += 2 * (i128(stop.position) - start).abs()
-    weight += stop.weight
-  }
-
-  if trips > Int.max_value() { fail :distances }
-  if weight > Int.max_value() { fail :weights }
 }
 
 fn Side.new(all: [Entry], start: Int, direction: Direction) -> Side {

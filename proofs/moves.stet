@@ -1,7 +1,7 @@
 // A series of moves makes an order, whose times, late stops and waiting are what its tally says.
 import ../rules {
-  duration, full_score, gap, grows_outward, is_met, late_count, position_after, round_trips,
-  stops_in, total_waiting, total_weight,
+  duration, full_score, gap, grows_outward, late_count, position_after, round_trips, stops_in,
+  total_waiting, total_weight,
 }
 import ../series {
   can_make, is_complete, late_among, reached, standing, stops_at, tally, weight_left,

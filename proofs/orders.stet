@@ -1,6 +1,6 @@
 // Facts about any order of a track's stops, whether or not the package would choose it.
 import ../rules {
-  are_all_at, duration, gap, is_met, is_on_time, reach, position_after, stops_in, total_waiting,
+  are_all_at, duration, gap, is_met, is_on_time, position_after, reach, stops_in, total_waiting,
   total_weight,
 }
 import ../stop { Stop }
