@@ -14,8 +14,9 @@ import ./proofs/runs
 import ./rules {
   duration, grows_outward, is_hopeless, is_met, is_on_time, position_after, round_trips, stops_in,
 }
+import ./side { Side, has_ties_in_order, trips_grow }
 import ./stop { Entry, Stop }
-import ./track { Side, Track, Trail, are_linked, has_ties_in_order, path, whole_path }
+import ./track { Track, Trail, are_linked, path, whole_path }
 
 // The search on one side. It reaches the places in order, going outward.
 type Search {

@@ -14,9 +14,9 @@ import ./rules { full_score, gap, grows_outward, stops_in }
 import ./series {
   Moves, Tally, can_make, heading, is_complete, late_among, reached, standing, stops_at, tally,
 }
+import ./side { Side, distances_fit, has_ties_in_order }
 import ./stop { Direction, Entry, Stop }
-import ./track { Side, Track, distances_fit, has_ties_in_order }
-import ./waiting { weights_beyond }
+import ./track { Track }
 
 // Effort is counted in routes, and stands for memory as well as time. Each route of an earlier
 // round counts as 1, for its place in the History. One of the current round takes about this many
@@ -115,7 +115,7 @@ fn Arm.new(side: Side) -> Arm {
   var deadlines: List<List<Int>> = [[]]
   for place in 1..side.places.size { deadlines.push(deadlines_of(side.between(place - 1, place))) }
 
-  Arm { side, beyond: weights_beyond(side), deadlines }
+  Arm { side, beyond: side.weights_beyond(), deadlines }
 }
 
 fn deadlines_of(entries: [Entry]) -> List<Int> {

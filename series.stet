@@ -1,8 +1,9 @@
 // What a series of moves comes to. Each move goes to the nearest unserved place in its direction.
 // These definitions are only for claims, and are never compiled.
 import ./rules { gap, is_met, stops_in }
+import ./side { Side }
 import ./stop { Direction, Stop }
-import ./track { Side, Track }
+import ./track { Track }
 
 // This lets a claim be about every series of moves, however long.
 pub spec data Moves { list: List<Direction> }

@@ -11,33 +11,13 @@ import ./proofs/turns { corners_of }
 import ./route { Route, travel }
 import ./rules {
   corners, duration, gap, grows_outward, is_exact, is_met, is_on_time, is_sweep, is_swept,
-  late_count, late_visits, nearer_way, numbers_fit, outward, reach, round_trips, serves_each_once,
-  stops_in, total_waiting,
+  late_count, late_visits, nearer_way, numbers_fit, reach, round_trips, serves_each_once, stops_in,
+  total_waiting,
 }
 import ./series { can_make, is_complete, reached }
-import ./stop { Direction, Entry, Stop, direction_between, distance_between }
+import ./side { Side, has_ties_in_order, run_has_ties_in_order }
+import ./stop { Direction, Entry, Stop }
 import ./too_large { TooLarge, check_numbers }
-
-// Somewhere that the traveler could turn around: the start, or a position that has stops.
-pub data Place {
-  // How far it is from the start.
-  distance: Int,
-  // How many of its side's stops have been served once it's reached.
-  served: Size,
-}
-
-pub type Side {
-  pub readonly start: Int,
-  pub readonly direction: Direction,
-  // Nearest first. Stops that share a position stay in the caller's order.
-  pub readonly entries: List<Entry>,
-  // Nearest first, beginning with the start.
-  pub readonly places: List<Place>,
-}
-  claim every entry in @entries { @out(entry.stop.position) > 0 }
-  claim numbers_fit(stops_in(@entries), @start) and has_ties_in_order(@entries)
-  claim are_places_of(@places, @entries, @start)
-  claim @places[@places.size - 1].served == @entries.size
 
 pub type Track {
   pub readonly stops: ProofOnly<List<Stop>>,
@@ -74,68 +54,6 @@ pub fn Track.new(stops: [Stop], start: Int) -> Track fails TooLarge {
   proof numbering_lists_each_once(entries, stops)
   proof reordering_lists_each_once(at_start + down.entries + up.entries, entries, stops)
   Track { stops: proof_only(stops), start, at_start, down, up }
-}
-
-fn Side.new(all: [Entry], start: Int, direction: Direction) -> Side {
-  proved require numbers_fit(stops_in(all), start) and has_ties_in_order(all)
-  claim result.start == start and result.direction == direction
-  claim is_permutation(
-    result.entries,
-    all.filter(entry => outward(start, direction, entry.stop.position) > 0),
-  )
-
-  prove every at, entry in all {
-    2 * gap(start, stops_in(all)[at].position) <= Int.max_value()
-      and stops_in(all)[at] == entry.stop
-  }
-
-  var entries = all.filter(entry => direction_between(start, entry.stop.position) == direction)
-  prove numbers_fit(stops_in(entries), start)
-  spec unsorted = entries
-  entries.sort_by_int(entry => distance_between(start, entry.stop.position))
-  proof sorting_keeps_ties_in_order(entries, unsorted, start)
-  places = places_of(entries, start)
-  Side { start, direction, entries, places }
-}
-
-fn places_of(entries: [Entry], start: Int) -> List<Place> {
-  proved require every entry in entries { entry.stop.position != start }
-  proved require entries.sorted((a, b) => gap(start, a.stop.position) < gap(start, b.stop.position))
-  claim are_places_of(result, entries, start) and result[result.size - 1].served == entries.size
-
-  var places: List<Place> = [Place { distance: 0, served: 0 }]
-  for at, entry in entries {
-    spec last = places[places.size - 1]
-
-    invariant are_places_of(places, entries, start) and last.served <= at
-    invariant if at == entries.size {
-      last.served == at
-    } else {
-      every same in last.served..at + 1 {
-        gap(start, entries[same].stop.position) == gap(start, entries[at].stop.position)
-      }
-    }
-
-    invariant at == entries.size or last.distance < gap(start, entries[at].stop.position)
-
-    distance = distance_between(start, entry.stop.position)
-    if at + 1 == entries.size or distance_between(start, entries[at + 1].stop.position) > distance {
-      places.push(Place { distance, served: at + 1 })
-    }
-  }
-
-  places
-}
-
-// The index of the farthest place.
-pub fn Side.end(self) -> Size { @places.size - 1 }
-
-// The distance from the start to the farthest place.
-pub fn Side.length(self) -> Int { @places[@end()].distance }
-
-// Returns the stops that are beyond one place, up to and including another.
-pub fn Side.between(self, from: Size, to: Size) -> [Entry] {
-  @entries[@places[from].served..@places[to].served]
 }
 
 pub fn Track.side(self, direction: Direction) -> read Side {
@@ -255,25 +173,6 @@ pub fn Track.order_of(self, moves: [Direction]) -> List<Entry> {
 
 // The claims above are written in terms of these definitions.
 
-pub spec fn Side.out(self, position: Int) -> Int { outward(@start, @direction, position) }
-
-// The places go outward from the start, and each has the next few entries, which are that far away.
-pub spec fn are_places_of(places: [Place], entries: [Entry], start: Int) -> Bool {
-  places.size > 0
-    and places[0] == Place { distance: 0, served: 0 }
-    and (every place in places { place.served <= entries.size })
-    and (every far in 0..places.size {
-      every near in 0..far {
-        places[near].distance < places[far].distance and places[near].served < places[far].served
-      }
-    })
-    and every place in 1..places.size {
-      every at in places[place - 1].served..places[place].served {
-        gap(start, entries[at].stop.position) == places[place].distance
-      }
-    }
-}
-
 pub spec fn Track.entries(self) -> [Entry] { @at_start + @down.entries + @up.entries }
 
 pub spec fn Track.swept(self, first: Direction) -> [Entry] {
@@ -284,30 +183,10 @@ pub spec fn Track.has_sides(self, near: Side, far: Side) -> Bool {
   (near == @down and far == @up) or (near == @up and far == @down)
 }
 
-pub spec fn has_ties_in_order(entries: [Entry]) -> Bool {
-  opaque
-
-  every later in 0..entries.size {
-    every earlier in 0..later {
-      if entries[earlier].stop.position == entries[later].stop.position {
-        entries[earlier].index < entries[later].index
-      }
-    }
-  }
-}
-
 pub spec fn lists_each_once(entries: [Entry], stops: [Stop]) -> Bool {
   is_permutation(stops_in(entries), stops)
     and (every index in 0..stops.size { entries.count(entry => entry.index == index) == 1 })
     and every entry in entries { stops.get(entry.index) == entry.stop }
-}
-
-// The weight of the stops that are farther out than a place.
-pub spec fn Side.weight_beyond(self, place: Int) -> Int {
-  require 0 <= place < @places.size
-  claim 0 <= result <= Int.max_value()
-
-  @entries[@places[place].served..].sum(entry => entry.stop.weight)
 }
 
 // Each turn follows one that the other side has reached, and is farther out than the one before
@@ -341,17 +220,4 @@ pub spec fn whole_path(near: Trail, far: Trail) -> [Entry] {
 
   end = near.previous.size - 1
   path(near, far, end) + far.side.run(near.previous[end], far.side.places.size - 1)
-}
-
-pub spec fn Side.run(self, from: Int, to: Int) -> [Entry] {
-  require 0 <= from <= to < @places.size
-
-  @entries[@places[from].served..@places[to].served]
-}
-
-// The round trips to the stops that are no farther out than a place.
-pub spec fn Side.trips_within(self, place: Int) -> Int {
-  require 0 <= place < @places.size
-
-  round_trips(@start, stops_in(@run(0, place)))
 }

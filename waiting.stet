@@ -21,8 +21,9 @@ import ./proofs/runs
 import ./rules {
   duration, gap, grows_outward, nearer_way, position_after, stops_in, total_waiting, total_weight,
 }
+import ./side { Side, distances_fit, has_ties_in_order, weight_splits }
 import ./stop { Entry, Stop }
-import ./track { Side, Track, Trail, are_linked, go_together, has_ties_in_order, path, whole_path }
+import ./track { Track, Trail, are_linked, go_together, path, whole_path }
 
 // The search on one side. It settles the places in order, going outward.
 type Search {
@@ -140,28 +141,10 @@ fn zigzag_length(last_turn: Trail, finish: Trail) -> i128 {
 fn Search.new(side: Side) -> Search {
   claim result.side == side and result.costs == [0] and result.previous == [0]
 
-  beyond = weights_beyond(side)
+  beyond = side.weights_beyond()
   var lines = Envelope()
   lines.add(Line { id: 0, intercept: 0, slope: beyond[0] })
   Search { side, beyond, costs: [0], previous: [0], lines }
-}
-
-// For each place, the weight of the stops that are farther out.
-pub fn weights_beyond(side: Side) -> List<Int> {
-  claim result.size == side.places.size
-  claim every place, weight in result { weight == side.weight_beyond(place) }
-
-  var beyond = List.filled(side.places.size, 0)
-  for place in reverse 0..side.end() {
-    invariant beyond.size == side.places.size
-    invariant every done in place..beyond.size { beyond[done] == side.weight_beyond(done) }
-
-    proof track.weight_splits(side, place, place + 1)
-    beyond[place] =
-      beyond[place + 1] + side.between(place, place + 1).sum(entry => entry.stop.weight)
-  }
-
-  beyond
 }
 
 // Returns the best way to the first unsettled place from those that the other side has settled.
@@ -178,7 +161,7 @@ fn Search.next_offer(self, other: Search) -> Offer? {
     @via(other, turn, @costs.size) == height(other.lines.added[turn], place.distance)
   }
 
-  proof track.distances_fit(@side)
+  proof distances_fit(@side)
   prove @via(other, 0, @costs.size) <= 1 << 125
   Offer { previous: line.id, cost: line.at(place.distance) }
 }
@@ -190,7 +173,7 @@ fn Search.settle(edit self, offer: Offer) {
   place = @costs.size
   prove every earlier in 0..place { @beyond[earlier] >= @beyond[place] }
 
-  proof track.distances_fit(@side)
+  proof distances_fit(@side)
   cost = offer.cost + i128(@side.places[place].distance) * @beyond[place]
   @costs.push(cost)
   @previous.push(offer.previous)

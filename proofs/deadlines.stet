@@ -183,7 +183,7 @@ proof fn back_within_trips(near: Search, far: Search, place: Int) {
 
   if place > 0 {
     back_within_trips(far, near, turn)
-    track.trips_grow(near.side, far.previous[turn], place)
+    trips_grow(near.side, far.previous[turn], place)
   }
 }
 
@@ -194,7 +194,7 @@ proof fn next_time_fits(near: Search, far: Search) {
     and near.via(far, near.candidate, near.back_at.size) <= Int.max_value()
 
   back_within_trips(far, near, near.candidate)
-  track.trips_grow(near.side, far.previous[near.candidate], near.back_at.size)
+  trips_grow(near.side, far.previous[near.candidate], near.back_at.size)
   prove near.side.trips_within(near.back_at.size)
     <= round_trips(near.side.start, stops_in(near.side.entries))
   prove far.side.trips_within(near.candidate)

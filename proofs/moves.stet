@@ -6,8 +6,9 @@ import ../rules {
 import ../series {
   can_make, is_complete, late_among, reached, standing, stops_at, tally, weight_left,
 }
+import ../side { Side, has_ties_in_order, run_has_ties_in_order, trips_grow, weight_splits }
 import ../stop { Direction, Entry, Stop }
-import ../track { Side, Track, has_ties_in_order, run_has_ties_in_order, trips_grow, weight_splits }
+import ../track { Track }
 import ./orders { stays_within }
 import ./runs
 

@@ -3,8 +3,9 @@ import ../rules {
   are_all_at, duration, gap, is_met, is_on_time, position_after, reach, stops_in, total_waiting,
   total_weight,
 }
+import ../side { Place, Side }
 import ../stop { Stop }
-import ../track { Place, Side, Track }
+import ../track { Track }
 
 // The side has just those of the stops that lie in its direction.
 pub spec fn is_side_of(side: Side, stops: [Stop]) -> Bool {

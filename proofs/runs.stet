@@ -2,8 +2,8 @@
 import ../rules {
   duration, gap, grows_outward, is_met, is_on_time, position_after, stops_in, total_weight,
 }
+import ../side { Side }
 import ../stop { Stop }
-import ../track { Side }
 import ./orders { added_waiting, stays_within }
 
 pub proof fn staying_costs_nothing(start: Int, total: Int, order: [Stop]) {

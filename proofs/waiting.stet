@@ -123,7 +123,7 @@ proof fn previous_moves_outward(near: Search, far: Search, inner: Int, outer: In
 
   (first, second) = (near.previous[inner], near.previous[outer])
   if second < first {
-    track.weight_splits(far.side, second, first)
+    weight_splits(far.side, second, first)
     prove near.via(far, first, inner) < near.via(far, second, inner)
     prove near.via(far, second, outer) <= near.via(far, first, outer)
     prove near.side.places[inner].distance <= near.side.places[outer].distance
