@@ -16,7 +16,8 @@ import ./rules {
 }
 import ./side { Side, has_ties_in_order, trips_grow }
 import ./stop { Entry, Stop }
-import ./track { Track, Trail, are_linked, path, whole_path }
+import ./track { Track }
+import ./trail { Trail, are_linked, path, whole_path, zigzag }
 
 // The search on one side. It reaches the places in order, going outward.
 type Search {
@@ -93,10 +94,10 @@ pub fn on_time_order(track: Track) -> List<Entry>? {
   up_back = try up.back_at.get(track.up.end())
   if down_back - track.down.length() <= up_back - track.up.length() {
     proof zigzag_is_on_time(track.at_start, down, up)
-    track.zigzag(down.trail(), up.trail())
+    zigzag(track, down.trail(), up.trail())
   } else {
     proof zigzag_is_on_time(track.at_start, up, down)
-    track.zigzag(up.trail(), down.trail())
+    zigzag(track, up.trail(), down.trail())
   }
 }
 

@@ -5,7 +5,7 @@
 part proofs/track
 
 import ./proofs/moves { order_after }
-import ./proofs/orders { shortest_distance, stays_within }
+import ./proofs/orders { shortest_distance }
 import ./proofs/runs
 import ./proofs/turns { corners_of }
 import ./route { Route, travel }
@@ -31,10 +31,6 @@ pub type Track {
   claim @down.start == @start and @down.direction == :down
   claim @up.start == @start and @up.direction == :up
   claim lists_each_once(@entries(), @stops) and numbers_fit(@stops, @start)
-
-// What a search found on one side. For a turn at each place that it reached, `previous` says at
-// which of the other side's places the turn before it is, or 0 if there isn't any.
-pub data Trail { side: read Side, previous: [Size] }
 
 pub fn Track.new(stops: [Stop], start: Int) -> Track fails TooLarge {
   claim succeeds == numbers_fit(stops, start)
@@ -110,44 +106,6 @@ pub fn Track.follow(self, order: [Entry]) -> Route {
   route
 }
 
-// Returns the order that follows the trails to a last turn at the end of one side, and then runs to
-// the end of the other.
-pub fn Track.zigzag(self, last_turn: Trail, finish: Trail) -> List<Entry> {
-  proved require go_together(last_turn, finish)
-    and last_turn.previous.size == last_turn.side.places.size
-  proved require @has_sides(last_turn.side, finish.side)
-  claim result == @at_start + whole_path(last_turn, finish)
-  claim grows_outward(@start, stops_in(result)) and has_ties_in_order(result)
-  claim is_permutation(result, @at_start + last_turn.side.entries + finish.side.entries)
-
-  var near = last_turn, far = finish, place = near.side.end()
-  var backward = List<Entry>()
-  backward.reserve(@at_start.size + @down.entries.size + @up.entries.size)
-  push_reversed(edit backward, far.side.between(near.previous[place], far.side.end()))
-  while place > 0 {
-    invariant go_together(near, far) and place < near.previous.size
-    invariant path(near, far, place) + backward.reversed() == whole_path(last_turn, finish)
-    decreases place + near.previous[place]
-
-    turn = near.previous[place]
-    push_reversed(edit backward, near.side.between(far.previous[turn], place))
-    (near, far, place) = (far, near, turn)
-  }
-
-  proof path_serves_its_stretch(last_turn, finish, last_turn.side.end())
-  proof @zigzag_grows_outward(last_turn, finish)
-  proof @zigzag_has_ties_in_order(last_turn, finish)
-  push_reversed(edit backward, @at_start)
-  backward.reverse()
-  backward
-}
-
-fn push_reversed(edit list: List<Entry>, run: [Entry]) {
-  claim list == old list + run.reversed()
-
-  for entry in reverse run { list.push(entry) }
-}
-
 // Returns the order that makes these moves, each to the nearest unserved place in its direction.
 pub fn Track.order_of(self, moves: [Direction]) -> List<Entry> {
   proved require is_complete(self, moves)
@@ -187,37 +145,4 @@ pub spec fn lists_each_once(entries: [Entry], stops: [Stop]) -> Bool {
   is_permutation(stops_in(entries), stops)
     and (every index in 0..stops.size { entries.count(entry => entry.index == index) == 1 })
     and every entry in entries { stops.get(entry.index) == entry.stop }
-}
-
-// Each turn follows one that the other side has reached, and is farther out than the one before
-// that.
-pub spec fn are_linked(near: [Size], far: [Size]) -> Bool {
-  near.size > 0
-    and near[0] == 0
-    and (every turn in near { turn < far.size })
-    and every place in 1..near.size { far[near[place]] < place }
-}
-
-pub spec fn go_together(near: Trail, far: Trail) -> Bool {
-  near.previous.size <= near.side.places.size
-    and far.previous.size <= far.side.places.size
-    and are_linked(near.previous, far.previous)
-    and are_linked(far.previous, near.previous)
-}
-
-// The stops that are served by the time of a turn at this place, apart from those at the start.
-pub spec fn path(near: Trail, far: Trail, place: Int) -> [Entry] {
-  require go_together(near, far) and 0 <= place < near.previous.size
-  decreases place + near.previous[place]
-
-  if place == 0 { return [] }
-  turn = near.previous[place]
-  path(far, near, turn) + near.side.run(far.previous[turn], place)
-}
-
-pub spec fn whole_path(near: Trail, far: Trail) -> [Entry] {
-  require go_together(near, far) and near.previous.size == near.side.places.size
-
-  end = near.previous.size - 1
-  path(near, far, end) + far.side.run(near.previous[end], far.side.places.size - 1)
 }

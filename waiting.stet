@@ -23,7 +23,8 @@ import ./rules {
 }
 import ./side { Side, distances_fit, has_ties_in_order, weight_splits }
 import ./stop { Entry, Stop }
-import ./track { Track, Trail, are_linked, go_together, path, whole_path }
+import ./track { Track }
+import ./trail { Trail, are_linked, go_together, path, whole_path, zigzag, zigzag_reorders_stops }
 
 // The search on one side. It settles the places in order, going outward.
 type Search {
@@ -104,10 +105,10 @@ pub fn least_waiting_order(track: Track) -> List<Entry> {
   up_last = (up.costs[track.up.end()], zigzag_length(up.trail(), down.trail()))
   if down_last <= up_last {
     proof zigzag_costs_its_last_turn(track, down, up)
-    track.zigzag(down.trail(), up.trail())
+    zigzag(track, down.trail(), up.trail())
   } else {
     proof zigzag_costs_its_last_turn(track, up, down)
-    track.zigzag(up.trail(), down.trail())
+    zigzag(track, up.trail(), down.trail())
   }
 }
 

@@ -6,7 +6,7 @@ proof fn numbering_lists_each_once(entries: [Entry], stops: [Stop]) {
   claim lists_each_once(entries, stops)
 }
 
-proof fn reordering_lists_each_once(order: [Entry], entries: [Entry], stops: [Stop]) {
+pub proof fn reordering_lists_each_once(order: [Entry], entries: [Entry], stops: [Stop]) {
   require lists_each_once(entries, stops), is_permutation(order, entries)
   claim lists_each_once(order, stops)
 }
@@ -19,30 +19,6 @@ proof fn visits_serve_each_once(route: Route, order: [Entry], stops: [Stop]) {
   }
 
   claim serves_each_once(route, stops)
-}
-
-proof fn path_serves_its_stretch(near: Trail, far: Trail, place: Int) {
-  require go_together(near, far) and 0 <= place < near.previous.size
-  decreases place + near.previous[place]
-  claim is_permutation(
-    path(near, far, place),
-    near.side.run(0, place) + far.side.run(0, near.previous[place]),
-  )
-
-  if place > 0 {
-    turn = near.previous[place]
-    path_serves_its_stretch(far, near, turn)
-  }
-}
-
-pub proof fn Track.zigzag_reorders_stops(self, near: Trail, far: Trail) {
-  require go_together(near, far) and near.previous.size == near.side.places.size
-  require @has_sides(near.side, far.side)
-  claim is_permutation(stops_in(@at_start + whole_path(near, far)), @stops)
-
-  end = near.previous.size - 1
-  path_serves_its_stretch(near, far, end)
-  reordering_lists_each_once(@at_start + whole_path(near, far), @entries(), @stops)
 }
 
 pub proof fn Track.lengths_are_reaches(self, order: [Stop]) {
@@ -95,40 +71,6 @@ proof fn Track.sweep_grows_outward(self, first: Direction) {
   runs.run_grows_outward(stops_in(@at_start + near.entries), far, 0, far.places.size - 1)
 }
 
-proof fn Track.path_grows_outward(self, near: Trail, far: Trail, place: Int) {
-  require go_together(near, far) and 0 <= place < near.previous.size
-  require @has_sides(near.side, far.side)
-
-  spec order = stops_in(@at_start + path(near, far, place))
-  spec turn = near.previous[place]
-
-  decreases place + turn
-
-  claim grows_outward(@start, order)
-  claim stays_within(order, near.side, place) and stays_within(order, far.side, turn)
-
-  if place == 0 {
-    runs.staying_grows_outward(@start, order)
-    return
-  }
-
-  before = stops_in(@at_start + path(far, near, turn))
-  prove order == before + stops_in(near.side.run(far.previous[turn], place))
-  @path_grows_outward(far, near, turn)
-  runs.run_grows_outward(before, near.side, far.previous[turn], place)
-}
-
-proof fn Track.zigzag_grows_outward(self, near: Trail, far: Trail) {
-  require go_together(near, far) and near.previous.size == near.side.places.size
-  require @has_sides(near.side, far.side)
-  claim grows_outward(@start, stops_in(@at_start + whole_path(near, far)))
-
-  end = near.previous.size - 1
-  before = stops_in(@at_start + path(near, far, end))
-  @path_grows_outward(near, far, end)
-  runs.run_grows_outward(before, far.side, near.previous[end], far.side.places.size - 1)
-}
-
 proof fn Track.sweep_has_ties_in_order(self, first: Direction) {
   spec near = @side(first)
   spec far = @side(first.opposite)
@@ -137,35 +79,6 @@ proof fn Track.sweep_has_ties_in_order(self, first: Direction) {
   // A sweep is one run along each side.
   run_has_ties_in_order(@at_start, near, 0, near.places.size - 1)
   run_has_ties_in_order(@at_start + near.entries, far, 0, far.places.size - 1)
-}
-
-proof fn Track.path_has_ties_in_order(self, near: Trail, far: Trail, place: Int) {
-  require go_together(near, far) and 0 <= place < near.previous.size
-  require @has_sides(near.side, far.side)
-  decreases place + near.previous[place]
-  claim has_ties_in_order(@at_start + path(near, far, place))
-
-  if place == 0 { return }
-  turn = near.previous[place]
-  @path_has_ties_in_order(far, near, turn)
-  @path_grows_outward(far, near, turn)
-  run_has_ties_in_order(@at_start + path(far, near, turn), near.side, far.previous[turn], place)
-}
-
-proof fn Track.zigzag_has_ties_in_order(self, near: Trail, far: Trail) {
-  require go_together(near, far) and near.previous.size == near.side.places.size
-  require @has_sides(near.side, far.side)
-  claim has_ties_in_order(@at_start + whole_path(near, far))
-
-  end = near.previous.size - 1
-  @path_has_ties_in_order(near, far, end)
-  @path_grows_outward(near, far, end)
-  run_has_ties_in_order(
-    @at_start + path(near, far, end),
-    far.side,
-    near.previous[end],
-    far.side.places.size - 1,
-  )
 }
 
 pub proof fn Track.trips_fit(self) {

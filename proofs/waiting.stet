@@ -282,7 +282,7 @@ proof fn zigzag_costs_its_last_turn(track: Track, near: Search, far: Search) {
 
   prove total_weight(order) == total and added_waiting(start, total, order) <= 2 * near.costs[end]
   orders.waiting_is_direct_plus_added(start, total, order)
-  track.zigzag_reorders_stops(near.trail(), far.trail())
+  zigzag_reorders_stops(track, near.trail(), far.trail())
 }
 
 // A sweep pays for one turn, at the end of its first side.
