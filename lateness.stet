@@ -7,13 +7,13 @@
 part proofs/lateness
 
 import ./history { History }
+import ./moves {
+  Moves, Tally, can_make, complete_moves_make_an_order, heading, is_complete, late_among, order_of,
+  reached, score_of_moves, standing, stops_at, tally, tally_fits, weight_left_fits,
+}
 import ./partial { Partial, best_of, is_ascending, stands_in_for }
-import ./proofs/moves { complete_moves_make_an_order, score_of_moves, tally_fits, weight_left_fits }
 import ./proofs/passing { no_moves_beat, no_order_beats_the_moves }
 import ./rules { full_score, gap, grows_outward, stops_in }
-import ./series {
-  Moves, Tally, can_make, heading, is_complete, late_among, reached, standing, stops_at, tally,
-}
 import ./side { Side, distances_fit, has_ties_in_order }
 import ./stop { Direction, Entry, Stop }
 import ./track { Track }
@@ -106,7 +106,7 @@ pub fn fewest_late_order(track: Track, effort_limit: Int) -> List<Entry>? {
     no_order_beats_the_moves(track, other, score_of_moves(track, best_moves))
   }
 
-  track.order_of(best_moves)
+  order_of(track, best_moves)
 }
 
 fn Arm.new(side: Side) -> Arm {

@@ -4,7 +4,6 @@
 // route is then just a series of turns, on one side and the other.
 part proofs/track
 
-import ./proofs/moves { order_after }
 import ./proofs/orders { shortest_distance }
 import ./proofs/runs
 import ./proofs/turns { corners_of }
@@ -14,7 +13,6 @@ import ./rules {
   late_count, late_visits, nearer_way, numbers_fit, reach, round_trips, serves_each_once, stops_in,
   total_waiting,
 }
-import ./series { can_make, is_complete, reached }
 import ./side { Side, has_ties_in_order, run_has_ties_in_order }
 import ./stop { Direction, Entry, Stop }
 import ./too_large { TooLarge, check_numbers }
@@ -104,29 +102,6 @@ pub fn Track.follow(self, order: [Entry]) -> Route {
   route = travel(@start, order)
   proof visits_serve_each_once(route, order, @stops)
   route
-}
-
-// Returns the order that makes these moves, each to the nearest unserved place in its direction.
-pub fn Track.order_of(self, moves: [Direction]) -> List<Entry> {
-  proved require is_complete(self, moves)
-  claim result == order_after(self, moves)
-
-  var order = copy @at_start, low = 0, high = 0
-  for done, move in moves {
-    invariant low == reached(moves[..done], :down) and high == reached(moves[..done], :up)
-    invariant can_make(self, moves[..done]) and order == order_after(self, moves[..done])
-
-    prove can_make(self, moves[..done + 1])
-    if move == :down {
-      order.extend(@down.between(low, low + 1))
-      low += 1
-    } else {
-      order.extend(@up.between(high, high + 1))
-      high += 1
-    }
-  }
-
-  order
 }
 
 // The claims above are written in terms of these definitions.

@@ -227,7 +227,7 @@ spec fn score_of(route: Partial, track: Track) -> (Int, Int, Int) {
   (late_among(stops_in(track.at_start), 0) + route.late, route.waiting, route.time)
 }
 
-// Every complete series of moves ends at one end of the whole line, where some route is as good.
+// Every complete list of moves ends at one end of the whole line, where some route is as good.
 proof fn whole_has_a_match(whole: Stretch, track: Track, history: History, moves: [Direction]) {
   require whole.is_best(track, history, track.down.end(), track.up.end()), is_complete(track, moves)
   claim has_match(whole.at_down + whole.at_up, tally(track, moves))

@@ -1,24 +1,5 @@
-// A series of moves makes an order, whose times, late stops and waiting are what its tally says.
-import ../rules {
-  duration, full_score, gap, grows_outward, late_count, position_after, round_trips, stops_in,
-  total_waiting, total_weight,
-}
-import ../series {
-  can_make, is_complete, late_among, reached, standing, stops_at, tally, weight_left,
-}
-import ../side { Side, has_ties_in_order, run_has_ties_in_order, trips_grow, weight_splits }
-import ../stop { Direction, Entry, Stop }
-import ../track { Track }
-import ./orders { stays_within }
-import ./runs
-
-pub spec fn order_after(track: Track, moves: [Direction]) -> [Entry] {
-  require can_make(track, moves)
-
-  move = moves.last() else return track.at_start
-  place = reached(moves, move)
-  order_after(track, moves[..moves.size - 1]) + track.side(move).run(place - 1, place)
-}
+// A list of moves makes an order, whose times, late stops and waiting are what its tally says.
+part of moves
 
 // The moves' count of late stops, their waiting and their distance.
 pub spec fn score_of_moves(track: Track, moves: [Direction]) -> (Int, Int, Int) {

@@ -1,16 +1,16 @@
-// No order does better than the best series of moves.
+// No order does better than the best list of moves.
 //
 // An order may pass a stop and come back for it. But moves can always head for the first of the
 // order's stops that they haven't served, and then they get to every stop at least as soon.
+import ../moves {
+  Moves, can_make, is_complete, last_move_serves_a_place, late_among, reached, score_of_moves,
+  standing, stops_at, tally, weight_left,
+}
 import ../rules {
   duration, full_score, gap, is_met, late_count, stops_in, total_waiting, total_weight,
 }
-import ../series {
-  Moves, can_make, is_complete, late_among, reached, standing, stops_at, tally, weight_left,
-}
 import ../stop { Direction, Stop }
 import ../track { Track }
-import ./moves { last_move_serves_a_place, score_of_moves }
 import ./orders
 
 spec data Span { low: Int, high: Int }

@@ -1,11 +1,8 @@
-// What a series of moves comes to. Each move goes to the nearest unserved place in its direction.
-// These definitions are only for claims, and are never compiled.
-import ./rules { gap, is_met, stops_in }
-import ./side { Side }
-import ./stop { Direction, Stop }
-import ./track { Track }
+// The terms in moves.stet's claims. They're kept out of proofs/, since a type's claim or a
+// `proved require` that uses a term from there can't be published.
+part of moves
 
-// This lets a claim be about every series of moves, however long.
+// This lets a claim be about every list of moves, however long.
 pub spec data Moves { list: List<Direction> }
 
 // The farthest place that the moves have reached in one direction.
@@ -70,4 +67,13 @@ pub spec fn tally(track: Track, moves: [Direction]) -> Tally {
     late: before.late + late_among(stops_at(track.side(move), reached(moves, move)), time),
     waiting: before.waiting + weight_left(track, earlier) * distance,
   }
+}
+
+// The order in which the moves serve the stops.
+pub spec fn order_after(track: Track, moves: [Direction]) -> [Entry] {
+  require can_make(track, moves)
+
+  move = moves.last() else return track.at_start
+  place = reached(moves, move)
+  order_after(track, moves[..moves.size - 1]) + track.side(move).run(place - 1, place)
 }
