@@ -8,7 +8,7 @@ part proofs/linestops
 import ./deadlines { on_time_order }
 import ./lateness { fewest_late_order }
 import ./plan { choose_route, waiting_score }
-import ./proofs/orders { no_order_is_shorter, places_are_no_more_than_positions, shortest_distance }
+import ./proofs/orders { no_order_is_shorter, places_are_no_more_than_positions }
 import ./route
 import ./rules {
   are_all_at, duration, full_score, is_exact, is_late_only_if_hopeless, is_met, is_on_time,
@@ -17,7 +17,7 @@ import ./rules {
 import ./shortcut { plan_without_search }
 import ./stop
 import ./too_large
-import ./track { Track }
+import ./track { Track, shortest_distance }
 import ./waiting { least_waiting_order }
 
 pub type Stop = stop.Stop

@@ -1,10 +1,11 @@
 // The stops as the traveler sees them from the start: two sides, each sorted going outward.
 //
-// Stops are served in passing, so the visited part of the line is one stretch around the start. A
-// route is then just a series of turns, on one side and the other.
-part proofs/track
+// Stops are served in passing, so the visited part of the line is one stretch around the start, and
+// a search only decides how that grows. trail.stet says so in turns, and moves.stet in moves.
+// Either makes an order, which `follow` turns into a Route.
+part terms/track, proofs/track
 
-import ./proofs/orders { shortest_distance }
+import ./proofs/orders
 import ./proofs/runs
 import ./proofs/turns { corners_of }
 import ./route { Route, travel }
@@ -36,7 +37,8 @@ pub fn Track.new(stops: [Stop], start: Int) -> Track fails TooLarge {
 
   check_numbers(stops, start)
 
-  // A program that adds the package can't prove that an index in `List.filled_by` is in range.
+  // This has to stay a loop. If it were written with `List.filled_by`, a program that adds the
+  // package couldn't prove that `stops[index]` is in range, and test/caller.sh would fail.
   var entries = List<Entry>()
   entries.reserve(stops.size)
   for index, stop in stops { entries.push(Entry { index, stop }) }
@@ -102,22 +104,4 @@ pub fn Track.follow(self, order: [Entry]) -> Route {
   route = travel(@start, order)
   proof visits_serve_each_once(route, order, @stops)
   route
-}
-
-// The claims above are written in terms of these definitions.
-
-pub spec fn Track.entries(self) -> [Entry] { @at_start + @down.entries + @up.entries }
-
-pub spec fn Track.swept(self, first: Direction) -> [Entry] {
-  @at_start + @side(first).entries + @side(first.opposite).entries
-}
-
-pub spec fn Track.has_sides(self, near: Side, far: Side) -> Bool {
-  (near == @down and far == @up) or (near == @up and far == @down)
-}
-
-pub spec fn lists_each_once(entries: [Entry], stops: [Stop]) -> Bool {
-  is_permutation(stops_in(entries), stops)
-    and (every index in 0..stops.size { entries.count(entry => entry.index == index) == 1 })
-    and every entry in entries { stops.get(entry.index) == entry.stop }
 }

@@ -5,7 +5,7 @@ import ../rules {
 }
 import ../side { Place, Side }
 import ../stop { Stop }
-import ../track { Track }
+import ../track { Track, shortest_distance }
 
 // The side has just those of the stops that lie in its direction.
 pub spec fn is_side_of(side: Side, stops: [Stop]) -> Bool {
@@ -215,12 +215,6 @@ pub proof fn entries_go_outward(side: Side) {
   prove every later in 0..side.entries.size {
     every earlier in 0..later { place_of_entry(side, earlier) <= place_of_entry(side, later) }
   }
-}
-
-// Both ends have to be reached, and one of them has to be come back from.
-pub spec fn shortest_distance(start: Int, stops: [Stop]) -> Int {
-  (down, up) = (reach(start, :down, stops), reach(start, :up, stops))
-  down + up + min(down, up)
 }
 
 // Going on back to the start would make a round trip to each end.
