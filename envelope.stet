@@ -1,5 +1,6 @@
 // Finds the lowest of many straight lines at a given x, without looking at them all. This is often
 // called the convex hull trick.
+part terms/envelope
 
 // The limits keep a line's height within an i128 at any x.
 pub data Line { id: Size, intercept: i128, slope: Int }
@@ -81,24 +82,4 @@ pub fn Envelope.lowest_at(self, x: Int) -> Line {
   at = @pieces.partition_point(piece => piece.from <= x) - 1
   prove every size in at + 1..@pieces.size + 1 { line_at(@pieces[..size], x) == @pieces[at].line }
   @pieces[at].line
-}
-
-pub spec fn height(line: Line, x: Int) -> Int { line.intercept + line.slope * x }
-
-// No line is lower, and no earlier one is as low.
-pub spec fn is_lowest(line: Line, lines: [Line], x: Int) -> Bool {
-  every other in lines { (height(line, x), line.id) <= (height(other, x), other.id) }
-}
-
-spec fn is_strictly_lowest(line: Line, lines: [Line], x: Int) -> Bool {
-  every other in lines { height(line, x) < height(other, x) }
-}
-
-// The line of the last piece that begins by x.
-spec fn line_at(pieces: [Piece], x: Int) -> Line {
-  require pieces.size > 0
-  claim any piece in pieces { piece.line == result }
-
-  last = pieces[pieces.size - 1]
-  if pieces.size == 1 or last.from <= x { last.line } else { line_at(pieces[..pieces.size - 1], x) }
 }

@@ -1,4 +1,5 @@
 // Routes that have served only some of the stops, and which of them are worth going on with.
+part terms/partial
 
 pub data Partial {
   // Its number in the History, which knows the way that it came.
@@ -64,26 +65,4 @@ pub fn best_of(first: [Partial], second: [Partial]) -> List<Partial> {
 
 fn comes_before(route: Partial, other: Partial) -> Bool {
   (route.time, route.late, route.waiting) <= (other.time, other.late, other.waiting)
-}
-
-// The route's numbers still fit after such a move.
-pub spec fn Partial.can_move(self, distance: Int, weight: Int, stops: Int) -> Bool {
-  distance >= 0
-    and weight >= 0
-    and 0 <= @time <= Int.max_value() - distance
-    and @late + stops <= 1 << 56
-    and 0 <= @waiting <= (1 << 126) - weight * distance
-}
-
-// For each of the routes, one that's as good is kept.
-pub spec fn stands_in_for(kept: [Partial], routes: [Partial]) -> Bool {
-  every route in routes {
-    any other in kept { other.is_as_good_as(route) }
-  }
-}
-
-pub spec fn is_ascending(numbers: [Int]) -> Bool {
-  every later in 0..numbers.size {
-    every earlier in 0..later { numbers[earlier] <= numbers[later] }
-  }
 }

@@ -11,7 +11,7 @@
 // Of the earlier turns that cost the same, the Envelope gives the nearest. That's also the shortest
 // way, since moving a turn outward never moves the best turn before it inward. So distances
 // only have to be compared at the end, to choose the side of the last turn.
-part proofs/waiting
+part terms/waiting, proofs/waiting
 
 import ./envelope { Envelope, Line, height }
 import ./proofs/orders {
@@ -182,5 +182,3 @@ fn Search.settle(edit self, offer: Offer) {
 }
 
 fn Search.trail(self) -> Trail { Trail { side: @side, previous: @previous } }
-
-spec fn Search.is_done(self) -> Bool { @costs.size == @side.places.size }

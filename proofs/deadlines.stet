@@ -1,9 +1,5 @@
 part of deadlines
 
-spec fn Search.is_stuck(self, other: Search) -> Bool {
-  @back_at.size == @side.places.size or @candidate == other.back_at.size
-}
-
 // Neither search can reach any more places.
 spec fn are_finished(near: Search, far: Search) -> Bool {
   near.side.start == far.side.start

@@ -1,9 +1,5 @@
 part of lateness
 
-spec fn route_count(stretches: [Stretch]) -> Int {
-  stretches.sum(stretch => stretch.at_down.size + stretch.at_up.size)
-}
-
 proof fn history_keeps_routes(
   routes: [Partial],
   track: Track,
@@ -201,20 +197,6 @@ proof fn merging_misses_nothing(
       hop_is_matched(kept, turned, there, track, history, turning, earlier)
     }
   }
-}
-
-// The route is an earlier one under a new number, which has one more move in the History.
-spec fn follows(
-  route: Partial,
-  history: History,
-  earlier: Partial,
-  before: History,
-  move: Direction,
-) -> Bool {
-  tally_of(route) == tally_of(earlier)
-    and route.id < history.routes.size
-    and earlier.id < before.routes.size
-    and history.routes[route.id] == before.routes[earlier.id] + [move]
 }
 
 proof fn renumbering_misses_nothing(after: [Partial], before: [Partial], track: Track, spot: Spot) {
