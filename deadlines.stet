@@ -11,9 +11,8 @@ part terms/deadlines, proofs/deadlines
 
 import ./proofs/orders { are_sides_of, place_of, stays_within }
 import ./proofs/runs
-import ./rules {
-  duration, grows_outward, is_hopeless, is_met, is_on_time, position_after, round_trips, stops_in,
-}
+import ./route { grows_outward, stops_in }
+import ./rules { duration, is_hopeless, is_met, is_on_time, position_after, round_trips }
 import ./side { Side, has_ties_in_order, trips_grow }
 import ./stop { Entry, Stop }
 import ./track { Track }

@@ -13,7 +13,8 @@ import ./moves {
 }
 import ./partial { Partial, best_of, is_ascending, stands_in_for }
 import ./proofs/passing { no_moves_beat, no_order_beats_the_moves }
-import ./rules { full_score, gap, grows_outward, stops_in }
+import ./route { grows_outward, stops_in }
+import ./rules { full_score, gap }
 import ./side { Side, distances_fit, has_ties_in_order }
 import ./stop { Direction, Entry, Stop }
 import ./track { Track }

@@ -12,7 +12,8 @@ import ./proofs/orders { no_order_is_shorter, places_are_no_more_than_positions 
 import ./route
 import ./rules {
   are_all_at, duration, full_score, is_exact, is_late_only_if_hopeless, is_met, is_on_time,
-  is_sweep, late_count, late_visits, nearer_way, numbers_fit, route_score, total_waiting,
+  is_plan_for, is_sweep, late_count, late_visits, nearer_way, numbers_fit, route_score,
+  total_waiting,
 }
 import ./shortcut { plan_without_search }
 import ./stop
@@ -216,15 +217,4 @@ pub fn fewest_late(
   proof few_positions_make_few_places(line)
   order = fewest_late_order(line, effort_limit) else fail GaveUp { effort_limit }
   choose_route(line.follow(order), line.sweep(first), :fewest_late)
-}
-
-// Both routes are exact. Comparing them never overflows, and the plain sweep is never the longer
-// one.
-spec fn is_plan_for(plan: Plan, stops: [Stop], start: Int, usual: Direction?) -> Bool {
-  is_exact(plan.route, stops, start)
-    and is_exact(plan.sweep, stops, start)
-    and is_sweep(plan.sweep, start, usual else nearer_way(start, stops))
-    and plan.waiting_saved() returns _
-    and plan.extra_distance() returns _
-    and if usual is none { plan.extra_distance() >= 0 }
 }

@@ -4,9 +4,10 @@ part terms/moves, proofs/moves
 
 import ./proofs/orders { stays_within }
 import ./proofs/runs
+import ./route { grows_outward, stops_in }
 import ./rules {
-  duration, full_score, gap, grows_outward, is_met, late_count, position_after, round_trips,
-  stops_in, total_waiting, total_weight,
+  duration, full_score, gap, is_met, late_count, position_after, round_trips, total_waiting,
+  total_weight,
 }
 import ./side { Side, has_ties_in_order, run_has_ties_in_order, trips_grow, weight_splits }
 import ./stop { Direction, Entry, Stop }

@@ -1,8 +1,10 @@
 // Works out what happens when stops are served in a given order.
-import ./proofs/turns { corners_are_exact, corners_of, is_first_reached_when_served }
+part terms/route
+
+import ./proofs/turns { corners_are_exact, is_first_reached_when_served }
 import ./rules {
-  corners, duration, first_time_at, gap, grows_outward, has_exact_times, has_exact_turns, is_met,
-  late_count, late_visits, numbers_fit, position_after, round_trips, serves_in_passing, stops_in,
+  corners, duration, first_time_at, gap, has_exact_times, has_exact_turns, is_met, is_reversal,
+  late_count, late_visits, numbers_fit, position_after, round_trips, serves_in_passing,
   total_waiting, total_weight,
 }
 import ./stop { Direction, Entry, Stop, direction_between, distance_between }

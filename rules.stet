@@ -1,7 +1,13 @@
-// What the claims mean. These definitions follow the spec's words, cover any order of stops, and
-// share nothing with the code. They're never compiled.
+// What the public claims mean. These definitions follow the spec's words, cover any order of stops,
+// and work nothing out with the code's help. They're never compiled.
+//
+// The terms of the other claims are in terms/, under the name of the module that they're about.
+// proofs/ has the lemmas, and any terms that only lemmas and proof steps use. Don't move a term
+// from here or from terms/ into proofs/. Everything would still be proved, but programs that trust
+// the published package couldn't assume its claims, and only slow/publish.sh would notice.
+import ./plan { Plan }
 import ./route { Route, Visit }
-import ./stop { Direction, Entry, Stop }
+import ./stop { Direction, Stop }
 
 pub spec fn gap(a: Int, b: Int) -> Int { max(a - b, b - a) }
 
@@ -64,8 +70,6 @@ pub spec fn are_all_at(stops: [Stop], positions: [Int]) -> Bool {
 }
 
 pub spec fn total_weight(stops: [Stop]) -> Int { stops.sum(stop => stop.weight) }
-
-pub spec fn stops_in(entries: [Entry]) -> [Stop] { entries.map(entry => entry.stop) }
 
 pub spec fn round_trips(start: Int, stops: [Stop]) -> Int {
   stops.sum(stop => 2 * gap(start, stop.position))
@@ -171,20 +175,6 @@ pub spec fn is_exact(route: Route, stops: [Stop], start: Int) -> Bool {
     and serves_in_passing(route, start)
 }
 
-// The position is outside the stretch that's visited by serving these stops.
-pub spec fn is_new(start: Int, order: [Stop], position: Int) -> Bool {
-  (position > start and every stop in order { position > stop.position })
-    or (position < start and every stop in order { position < stop.position })
-}
-
-// Each stop is where the traveler already is, or else makes the visited stretch longer.
-pub spec fn grows_outward(start: Int, order: [Stop]) -> Bool {
-  last = order.last() else return true
-  earlier = order[..order.size - 1]
-  grows_outward(start, earlier)
-    and (last.position == position_after(start, earlier) or is_new(start, earlier, last.position))
-}
-
 // How far the stops reach from the start in one direction, or 0 if none lies that way.
 pub spec fn reach(start: Int, direction: Direction, stops: [Stop]) -> Int {
   claim result >= 0 and every stop in stops { outward(start, direction, stop.position) <= result }
@@ -213,4 +203,15 @@ pub spec fn is_swept(start: Int, first: Direction, order: [Stop]) -> Bool {
 // The route sets out the `first` way, if any stop lies there, and turns at most once.
 pub spec fn is_sweep(route: Route, start: Int, first: Direction) -> Bool {
   is_swept(start, first, route.visits.map(visit => visit.stop)) and route.turns.size <= 1
+}
+
+// Both routes are exact. Comparing them never overflows, and the plain sweep is never the longer
+// one.
+pub spec fn is_plan_for(plan: Plan, stops: [Stop], start: Int, usual: Direction?) -> Bool {
+  is_exact(plan.route, stops, start)
+    and is_exact(plan.sweep, stops, start)
+    and is_sweep(plan.sweep, start, usual else nearer_way(start, stops))
+    and plan.waiting_saved() returns _
+    and plan.extra_distance() returns _
+    and if usual is none { plan.extra_distance() >= 0 }
 }

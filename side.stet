@@ -2,7 +2,8 @@
 part terms/side, proofs/side
 
 import ./proofs/orders { stays_within }
-import ./rules { gap, numbers_fit, outward, round_trips, stops_in }
+import ./route { stops_in }
+import ./rules { gap, numbers_fit, outward, round_trips }
 import ./stop { Direction, Entry, direction_between, distance_between }
 
 // Somewhere that the traveler could turn around: the start, or a position that has stops.

@@ -7,12 +7,11 @@ part terms/track, proofs/track
 
 import ./proofs/orders
 import ./proofs/runs
-import ./proofs/turns { corners_of }
-import ./route { Route, travel }
+import ./proofs/turns
+import ./route { Route, corners_of, grows_outward, stops_in, travel }
 import ./rules {
-  corners, duration, gap, grows_outward, is_exact, is_met, is_on_time, is_sweep, is_swept,
-  late_count, late_visits, nearer_way, numbers_fit, reach, round_trips, serves_each_once, stops_in,
-  total_waiting,
+  corners, duration, gap, is_exact, is_met, is_on_time, is_sweep, is_swept, late_count, late_visits,
+  nearer_way, numbers_fit, reach, round_trips, serves_each_once, total_waiting,
 }
 import ./side { Side, has_ties_in_order, run_has_ties_in_order }
 import ./stop { Direction, Entry, Stop }

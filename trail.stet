@@ -4,7 +4,7 @@ part terms/trail, proofs/trail
 
 import ./proofs/orders { stays_within }
 import ./proofs/runs
-import ./rules { grows_outward, stops_in }
+import ./route { grows_outward, stops_in }
 import ./side { Side, has_ties_in_order, run_has_ties_in_order }
 import ./stop { Entry }
 import ./track { Track, reordering_lists_each_once }

@@ -18,9 +18,8 @@ import ./proofs/orders {
   added_waiting, are_sides_of, detour, direct_waiting, place_of, stays_within,
 }
 import ./proofs/runs
-import ./rules {
-  duration, gap, grows_outward, nearer_way, position_after, stops_in, total_waiting, total_weight,
-}
+import ./route { grows_outward, stops_in }
+import ./rules { duration, gap, nearer_way, position_after, total_waiting, total_weight }
 import ./side { Side, distances_fit, has_ties_in_order, weight_splits }
 import ./stop { Entry, Stop }
 import ./track { Track }

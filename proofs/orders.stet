@@ -1,7 +1,7 @@
 // Facts about any order of a track's stops, whether or not the package would choose it.
+import ../route { stops_in }
 import ../rules {
-  are_all_at, duration, gap, is_met, is_on_time, position_after, reach, stops_in, total_waiting,
-  total_weight,
+  are_all_at, duration, gap, is_met, is_on_time, position_after, reach, total_waiting, total_weight,
 }
 import ../side { Place, Side }
 import ../stop { Stop }

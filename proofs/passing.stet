@@ -6,9 +6,8 @@ import ../moves {
   Moves, can_make, is_complete, last_move_serves_a_place, late_among, reached, score_of_moves,
   standing, stops_at, tally, weight_left,
 }
-import ../rules {
-  duration, full_score, gap, is_met, late_count, stops_in, total_waiting, total_weight,
-}
+import ../route { stops_in }
+import ../rules { duration, full_score, gap, is_met, late_count, total_waiting, total_weight }
 import ../stop { Direction, Stop }
 import ../track { Track }
 import ./orders

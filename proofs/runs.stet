@@ -1,7 +1,6 @@
 // What happens to the times and the waiting when an order is extended by a run along one side.
-import ../rules {
-  duration, gap, grows_outward, is_met, is_on_time, position_after, stops_in, total_weight,
-}
+import ../route { grows_outward, stops_in }
+import ../rules { duration, gap, is_met, is_on_time, position_after, total_weight }
 import ../side { Side }
 import ../stop { Stop }
 import ./orders { added_waiting, stays_within }
