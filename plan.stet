@@ -35,7 +35,7 @@ fn beats(best: Route, swept: Route, goal: Goal) -> Bool {
     :least_waiting => waiting_score(best) < waiting_score(swept)
     // This search only finds routes that are on time.
     :meet_deadlines => best.distance < swept.distance or swept.visits.any(visit => visit.is_late())
-    :fewest_late => score(best) < score(swept)
+    :fewest_late => lateness_score(best) < lateness_score(swept)
   }
 }
 
@@ -43,7 +43,7 @@ fn beats(best: Route, swept: Route, goal: Goal) -> Bool {
 pub fn waiting_score(route: Route) -> (i128, Int) { (route.waiting, route.distance) }
 
 // Of two routes, `fewest_late` prefers the one with the lower score.
-fn score(route: Route) -> (Int, i128, Int) {
+fn lateness_score(route: Route) -> (Int, i128, Int) {
   claim result == route_score(route)
 
   (route.visits.count(visit => visit.is_late()), route.waiting, route.distance)

@@ -1,9 +1,12 @@
 // Answers `fewest_late` with no effort, where waiting least makes nobody late who could be on time.
+part proofs/shortcut
+
 import ./plan { Plan, choose_route, waiting_score }
-import ./proofs/late { hopeless_count, hopeless_stops_are_late, route_is_late_for_hopeless }
-import ./route { Visit }
+import ./proofs/orders
+import ./route { Route, Visit }
 import ./rules {
-  full_score, gap, is_hopeless, is_late_only_if_hopeless, is_met, late_count, route_score,
+  full_score, gap, has_exact_times, is_exact, is_hopeless, is_late_only_if_hopeless, is_met,
+  late_count, late_visits, route_score, serves_each_once,
 }
 import ./stop { Direction, Stop, distance_between }
 import ./track { Track }

@@ -91,10 +91,10 @@ pub fn least_waiting_order(track: Track) -> List<Entry> {
   prove every order: List<Stop> {
     if is_permutation(order, track.stops) {
       spec added = total_waiting(track.start, order) - direct_waiting(track.start, track.stops)
-      (added, duration(track.start, order)) >= best_score(down, up)
+      (added, duration(track.start, order)) >= least_finish_cost(down, up)
     }
   } by {
-    no_order_scores_less(track, down, up, order)
+    no_order_costs_less(track, down, up, order)
   }
 
   proof plain_sweep_wins_a_tie(track, down, up)

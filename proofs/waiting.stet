@@ -42,17 +42,21 @@ spec fn Search.back_from(self, other: Search, place: Int) -> Int {
 
 // The waiting that a route's turns add, and then its distance, if the last turn is at the end of
 // the near side.
-spec fn score(near: Search, far: Search) -> (Int, Int) {
+spec fn finish_cost(near: Search, far: Search) -> (Int, Int) {
   require are_finished(near, far)
 
   end = near.costs.size - 1
   (2 * near.costs[end], near.back_from(far, end) + far.side.length())
 }
 
-spec fn best_score(near: Search, far: Search) -> (Int, Int) {
+spec fn least_finish_cost(near: Search, far: Search) -> (Int, Int) {
   require are_finished(near, far)
 
-  if score(near, far) <= score(far, near) { score(near, far) } else { score(far, near) }
+  if finish_cost(near, far) <= finish_cost(far, near) {
+    finish_cost(near, far)
+  } else {
+    finish_cost(far, near)
+  }
 }
 
 // A turn farther out never follows a nearer turn. That one leaves more weight waiting, so it only
@@ -122,7 +126,7 @@ proof fn rest_costs_enough(
     >= (2 * far.costs[turn] + come_back * outside, far.back_from(near, turn) + 2 * distance)
   decreases order.size - done
 
-  claim (added_waiting(start, total, order), duration(start, order)) >= best_score(near, far)
+  claim (added_waiting(start, total, order), duration(start, order)) >= least_finish_cost(near, far)
 
   orders.outside_is_waiting(order, done, near.side, place, far.side, turn)
   if done == order.size {
@@ -156,12 +160,12 @@ proof fn rest_costs_enough(
   }
 }
 
-proof fn no_order_scores_less(track: Track, down: Search, up: Search, order: [Stop]) {
+proof fn no_order_costs_less(track: Track, down: Search, up: Search, order: [Stop]) {
   require down.side == track.down and up.side == track.up and are_finished(down, up)
   require is_permutation(order, track.stops)
 
   spec added = total_waiting(track.start, order) - direct_waiting(track.start, track.stops)
-  claim (added, duration(track.start, order)) >= best_score(down, up)
+  claim (added, duration(track.start, order)) >= least_finish_cost(down, up)
 
   orders.any_order_has_these_sides(track, order)
   rest_costs_enough(order, 0, down, 0, up, 0)
@@ -280,8 +284,8 @@ proof fn plain_sweep_wins_a_tie(track: Track, down: Search, up: Search) {
   spec plain = track.swept(nearer_way(track.start, track.stops))
   spec added =
     total_waiting(track.start, stops_in(plain)) - direct_waiting(track.start, track.stops)
-  claim if added <= best_score(down, up).0 {
-    if score(down, up) <= score(up, down) {
+  claim if added <= least_finish_cost(down, up).0 {
+    if finish_cost(down, up) <= finish_cost(up, down) {
       track.at_start + whole_path(down.trail(), up.trail()) == plain
     } else {
       track.at_start + whole_path(up.trail(), down.trail()) == plain
@@ -294,10 +298,10 @@ proof fn plain_sweep_wins_a_tie(track: Track, down: Search, up: Search) {
   if nearer_way(track.start, track.stops) == :down {
     sweep_costs_one_turn(track, down, up)
     cost_is_at_most(down, down.side.end(), up, 0)
-    prove score(down, up) <= (added, 2 * down.side.length() + up.side.length())
+    prove finish_cost(down, up) <= (added, 2 * down.side.length() + up.side.length())
   } else {
     sweep_costs_one_turn(track, up, down)
     cost_is_at_most(up, up.side.end(), down, 0)
-    prove score(up, down) <= (added, 2 * up.side.length() + down.side.length())
+    prove finish_cost(up, down) <= (added, 2 * up.side.length() + down.side.length())
   }
 }

@@ -1,17 +1,11 @@
 // How few stops an order can serve late.
-import ../route { Route }
-import ../rules {
-  gap, has_exact_times, is_exact, is_hopeless, is_late_only_if_hopeless, late_count, late_visits,
-  serves_each_once,
-}
-import ../stop { Stop }
-import ./orders
+part of shortcut
 
-pub spec fn hopeless_count(start: Int, stops: [Stop]) -> Int {
+spec fn hopeless_count(start: Int, stops: [Stop]) -> Int {
   stops.count(stop => is_hopeless(stop, start))
 }
 
-pub proof fn hopeless_stops_are_late(start: Int, order: [Stop]) {
+proof fn hopeless_stops_are_late(start: Int, order: [Stop]) {
   claim late_count(start, order) >= hopeless_count(start, order)
 
   if order.size == 0 { return }
@@ -50,7 +44,7 @@ proof fn arrival_is_no_sooner_than_direct(route: Route, start: Int, at: Int) {
 
 // A route serves the hopeless stops late, and has no more late stops just if it serves no others
 // late.
-pub proof fn route_is_late_for_hopeless(route: Route, stops: [Stop], start: Int) {
+proof fn route_is_late_for_hopeless(route: Route, stops: [Stop], start: Int) {
   require is_exact(route, stops, start)
 
   spec late = late_visits(route.visits)
