@@ -1,6 +1,7 @@
 import linestops { Direction, Impossible, Plan, Stop, meet_deadlines, sweep }
 import random
-import ./model { Near, Sample, at, example, expect_truthful, stops_of }
+import ./lists { Near, Sample, at, example, stops_of }
+import ./model { expect_truthful }
 
 fn due(position: Int, deadline: Int) -> Stop { Stop { position, deadline } }
 
@@ -52,14 +53,7 @@ test "one unit less makes that impossible" {
 }
 
 test "the README's example goes up first, to meet its one deadline" {
-  stops = [
-    Stop { position: -20 },
-    Stop { position: -2, weight: 10 },
-    Stop { position: 3, weight: 10 },
-    due(40, 50),
-  ]
-
-  route = meet_deadlines(stops, 0).route
+  route = meet_deadlines(example(50), 0).route
   expect route.visits.map(visit => visit.arrival) == [3, 40, 82, 100]
   expect route.turns == [40]
 }

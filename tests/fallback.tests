@@ -1,6 +1,6 @@
 // Follows README.md's advice on rounding and splitting a list, and then serves the real stops.
 import linestops { Route, Stop, fewest_late }
-import ./model { Near, Sample, busy_aisle, stops_of }
+import ./lists { Near, Sample, busy_aisle, stops_of }
 
 type Step = Int where 1 <= it <= 8
 

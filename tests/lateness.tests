@@ -3,7 +3,8 @@ import linestops {
   sweep,
 }
 import random
-import ./model { FullScore, Near, Sample, busy_aisle, example, expect_truthful, stops_of }
+import ./lists { Near, Sample, busy_aisle, example, five_hundred, stops_of }
+import ./model { FullScore, expect_truthful }
 
 const ways: List<Direction?> = [none, :down, :up]
 
@@ -14,14 +15,6 @@ fn stop(position: Int, weight: Int, deadline: Int? = none) -> Stop {
 fn arrivals(route: Route) -> List<Int> { route.visits.map(visit => visit.arrival) }
 
 fn late_stops(route: Route) -> List<Size> { route.late().map(visit => visit.index) }
-
-fn five_hundred() -> List<Stop> {
-  List.filled_by(500, i => Stop {
-    position: 7919 * i % 100_001,
-    weight: 1 + i % 7,
-    deadline: if i % 4 == 0 { 20_000 + 104_729 * i % 250_001 } else { none },
-  })
-}
 
 test "it's on time, and waits less than the route that only meets the deadlines" {
   plan = fewest_late(example(50), 0)

@@ -1,6 +1,7 @@
 // Small cases are stretched until they only just fit, and their answers have to stretch with them.
 import linestops { Impossible, Route, Stop, fewest_late, least_waiting, meet_deadlines }
-import ./model { Sample, stops_of }
+import ./lists { Sample, stops_of }
+import ./model
 
 fn largest_stretch(stops: [Stop]) -> Int {
   Int.max_value() / max(stops.sum(stop => 2 * stop.position.abs()), 1)

@@ -4,32 +4,6 @@ import linestops { Route, Stop }
 // Stands for a stretch that can't be visited. It's far above any total in these tests.
 const unreached = 1 << 61
 
-// With few values, stops often share a position, sit at the start, or tie.
-pub type Near = Int where -6 <= it <= 6
-pub type Light = Int where 0 <= it <= 20
-pub type Soon = Int where -1 <= it <= 40
-pub data Sample { position: Near, weight: Light, deadline: Soon? }
-
-pub fn stops_of(samples: [Sample]) -> List<Stop> {
-  samples.map(each_one => Stop {
-    position: each_one.position,
-    weight: each_one.weight,
-    deadline: each_one.deadline,
-  })
-}
-
-pub fn at(positions: [Int]) -> List<Stop> { positions.map(position => Stop { position }) }
-
-// The README's example, which has one deadline.
-pub fn example(deadline: Int) -> List<Stop> {
-  [
-    Stop { position: -20 },
-    Stop { position: -2, weight: 10 },
-    Stop { position: 3, weight: 10 },
-    Stop { position: 40, deadline },
-  ]
-}
-
 // Moves one unit at a time, turning where the route says and serving whatever it passes, and
 // expects the route to describe just that.
 pub fn expect_truthful(route: Route, stops: [Stop], start: Int) {
@@ -189,16 +163,4 @@ pub fn best_full_score_by_times(stops: [Stop], start: Int) -> FullScore {
   }
 
   scores.map((key, score) => (score.0, score.1, key.3)).min() else panic("no route was finished")
-}
-
-// Heavy stops cluster near the start, which is 0, and every fourth stop has a deadline.
-pub fn busy_aisle(size: Int = 500) -> List<Stop> {
-  List.filled_by(size, i => {
-    x = 1 + (i + 1) * (i + 1) / 5
-    Stop {
-      position: if i % 2 == 0 { x } else { -x },
-      weight: 1 + 100_000 / (x + 100),
-      deadline: if i % 4 == 0 { 5 * x } else { none },
-    }
-  })
 }

@@ -1,5 +1,6 @@
 import linestops { Direction, Stop, Weight, sweep }
-import ./model { Near, Sample, at, expect_truthful, stops_of }
+import ./lists { Near, Sample, at, stops_of }
+import ./model { expect_truthful }
 
 test "a sweep goes to the nearer end first" {
   route = sweep(at([14, 3, 11, 8]), 10)

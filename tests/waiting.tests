@@ -1,16 +1,10 @@
 import linestops { Direction, Route, Stop, least_waiting, sweep }
 import random
-import ./model { Near, Sample, Score, at, example, expect_truthful, stops_of }
+import ./lists { Near, Sample, at, example, stops_of }
+import ./model { Score, expect_truthful }
 
 test "it turns back for heavy stops, and leaves light ones for later" {
-  stops = [
-    Stop { position: -20 },
-    Stop { position: -2, weight: 10 },
-    Stop { position: 3, weight: 10 },
-    Stop { position: 40 },
-  ]
-
-  plan = least_waiting(stops, 0)
+  plan = least_waiting(example(none), 0)
   expect plan.route.order() == [1, 2, 0, 3]
   expect plan.route.visits.map(visit => visit.arrival) == [2, 7, 30, 90]
   expect plan.route.turns == [-2, 3, -20]
