@@ -1,9 +1,7 @@
 import linestops { Direction, Impossible, Plan, Stop, meet_deadlines, sweep }
 import random
-import ./lists { Near, Sample, at, example, stops_of }
+import ./lists { Near, Sample, example, stop, stops_of }
 import ./model { expect_truthful }
-
-fn due(position: Int, deadline: Int) -> Stop { Stop { position, deadline } }
 
 // Expects a truthful route that's on time and finishes then, or else a refusal if there's no time.
 // With a direction, it's the same route, unless that sweep is on time and finishes then too.
@@ -32,7 +30,7 @@ fn expect_finish(stops: [Stop], start: Int, finish: Int?) {
 }
 
 test "it turns as often as the deadlines force it to" {
-  plan = meet_deadlines([due(-1, 1), due(2, 4), due(-3, 9), due(4, 16)], 0)
+  plan = meet_deadlines([stop(-1, due: 1), stop(2, due: 4), stop(-3, due: 9), stop(4, due: 16)], 0)
   expect plan.route.order() == [0, 1, 2, 3]
   expect plan.route.turns == [-1, 2, -3]
   expect plan.sweep.late().map(visit => visit.index) == [1]
@@ -40,13 +38,13 @@ test "it turns as often as the deadlines force it to" {
 }
 
 test "meeting deadlines can add to the waiting" {
-  plan = meet_deadlines([due(-1, 30), due(10, 10)], 0)
+  plan = meet_deadlines([stop(-1, due: 30), stop(10, due: 10)], 0)
   expect plan.route.waiting == 31 and plan.sweep.waiting == 13
   expect plan.waiting_saved() == -18 and plan.extra_distance() == 9
 }
 
 test "one unit less makes that impossible" {
-  var stops: List<Stop> = [due(-1, 1), due(2, 4), due(-3, 9), due(4, 16)]
+  var stops: List<Stop> = [stop(-1, due: 1), stop(2, due: 4), stop(-3, due: 9), stop(4, due: 16)]
   tightened = each(0..4)
   stops[tightened].deadline = stops[tightened].deadline.map(deadline => deadline - 1)
   expect meet_deadlines(stops, 0) fails Impossible {}
@@ -59,30 +57,30 @@ test "the README's example goes up first, to meet its one deadline" {
 }
 
 test "the earliest deadline isn't always served first" {
-  expect meet_deadlines([due(10, 12), due(-1, 13)], 0).route.order() == [1, 0]
+  expect meet_deadlines([stop(10, due: 12), stop(-1, due: 13)], 0).route.order() == [1, 0]
 }
 
 test "an on-time sweep is kept when the other way round finishes as soon" {
-  stops = [due(3, 9), due(-3, 9)]
+  stops = [stop(3, due: 9), stop(-3, due: 9)]
   expect meet_deadlines(stops, 0).route.order() == [1, 0]
 }
 
 test "without deadlines it's the sweep" {
-  stops = at(each<List<Int>>([], [0], [3, -3], [5, -9, 2], [-5, 9, -2]))
+  stops = each<List<Int>>([], [0], [3, -3], [5, -9, 2], [-5, 9, -2]).map(position => stop(position))
   expect meet_deadlines(stops, 0).route == sweep(stops, 0)
 }
 
 test "a deadline before time 0 can't be met, even at the start" {
-  stop = due(each(0, 5, -5), each(-1, Int.min_value()))
-  expect meet_deadlines([stop], 0) fails Impossible {}
+  overdue = stop(each(0, 5, -5), due: each(-1, Int.min_value()))
+  expect meet_deadlines([overdue], 0) fails Impossible {}
 }
 
 test "the largest distances and deadlines don't overflow" {
   most = Int.max_value()
-  expect meet_deadlines([due(most / 2, most)], 0).route.distance == most / 2
-  plan = meet_deadlines([due(most / 2 - 1, most / 2), due(-1, most)], 0)
+  expect meet_deadlines([stop(most / 2, due: most)], 0).route.distance == most / 2
+  plan = meet_deadlines([stop(most / 2 - 1, due: most / 2), stop(-1, due: most)], 0)
   expect plan.route.distance == most - 2
-  expect meet_deadlines([due(most, most)], 0) fails linestops.TooLarge.distances
+  expect meet_deadlines([stop(most, due: most)], 0) fails linestops.TooLarge.distances
 }
 
 test "it agrees with trying every order" (samples: List<Sample>, start: Near) {
@@ -114,7 +112,7 @@ test "it agrees with the textbook method on tight deadlines" {
       time += (ends[side] - position).abs()
       position = ends[side]
       deadline = time + rng.below(looseness) - Int(rng.below(20) == 0)
-      stops.push(if rng.below(8) == 0 { Stop { position } } else { due(position, deadline) })
+      stops.push(if rng.below(8) == 0 { stop(position) } else { stop(position, due: deadline) })
     }
 
     rng.shuffle(edit stops)
@@ -131,7 +129,7 @@ test "it agrees with the textbook method on tight deadlines" {
 }
 
 test "a weight doesn't break a tie" {
-  plan = meet_deadlines([Stop { position: -5 }, Stop { position: 5, weight: 1000 }], 0)
+  plan = meet_deadlines([stop(-5), stop(5, 1000)], 0)
   expect plan.route == plan.sweep and plan.route.order() == [0, 1]
   expect plan.route.distance == 15 and plan.route.waiting == 15005
 }
@@ -145,34 +143,35 @@ test "nothing is saved if the deadlines call for the usual sweep" {
 }
 
 test "a tie goes to the usual sweep" {
-  plan = meet_deadlines(at([-1, 1]), 0, usual: :up)
+  plan = meet_deadlines([stop(-1), stop(1)], 0, usual: :up)
   expect plan.route == plan.sweep and plan.route.order() == [1, 0]
   expect plan.route.visits.map(visit => visit.arrival) == [1, 3] and plan.route.turns == [1]
-  expect meet_deadlines(at([-1, 1]), 0, each<Direction?>(none, :down)).route.order() == [0, 1]
+  expect meet_deadlines([stop(-1), stop(1)], 0, each<Direction?>(none, :down)).route.order()
+    == [0, 1]
 }
 
 test "the usual sweep is kept if it finishes as soon as a route with more turns" {
-  stops = [due(1, 1), Stop { position: -3 }, Stop { position: 5 }]
+  stops = [stop(1, due: 1), stop(-3), stop(5)]
   expect meet_deadlines(stops, 0).route.turns == [1, -3]
   plan = meet_deadlines(stops, 0, :up)
   expect plan.route == plan.sweep and plan.route.turns == [5]
 }
 
 test "a usual sweep that's late is given up" {
-  plan = meet_deadlines([due(-1, 1), Stop { position: 1 }], 0, :up)
+  plan = meet_deadlines([stop(-1, due: 1), stop(1)], 0, :up)
   expect plan.sweep.order() == [1, 0] and plan.sweep.late().map(visit => visit.index) == [0]
   expect plan.route.order() == [0, 1] and plan.route.late().is_empty()
   expect plan.waiting_saved() == 0 and plan.extra_distance() == 0
 }
 
 test "a usual sweep that's on time is given up to finish sooner" {
-  plan = meet_deadlines([due(-1, 99), due(5, 99)], 0, :up)
+  plan = meet_deadlines([stop(-1, due: 99), stop(5, due: 99)], 0, :up)
   expect plan.sweep.late().is_empty() and plan.route.order() == [0, 1]
   expect plan.extra_distance() == -4
 }
 
 test "the usual sweep goes straight the other way if no stop lies its way" {
-  stops = [Stop { position: -7 }, Stop { position: -3, weight: 2 }, Stop { position: 0 }]
+  stops = [stop(-7), stop(-3, 2), stop(0)]
   plan = meet_deadlines(stops, 0, :up)
   expect plan.route == plan.sweep and plan.route.order() == [2, 1, 0]
   expect plan.route.visits.map(visit => visit.arrival) == [0, 3, 7] and plan.route.turns == []

@@ -1,11 +1,12 @@
 import linestops {
-  Direction, GaveUp, Impossible, Stop, TooLarge, fewest_late, least_waiting, meet_deadlines, sweep,
+  Direction, GaveUp, Impossible, TooLarge, fewest_late, least_waiting, meet_deadlines, sweep,
 }
+import ./lists { stop }
 
 const most = Int.max_value()
 
 test "every call says that the distances are too large" {
-  stops = [Stop { position: most / 2 }, Stop { position: -1 }]
+  stops = [stop(most / 2), stop(-1)]
   usual = each<Direction?>(none, :down, :up)
   expect sweep(stops, 0, usual) fails :distances
   expect least_waiting(stops, 0, usual) fails :distances
@@ -14,7 +15,7 @@ test "every call says that the distances are too large" {
 }
 
 test "every call says that the weights are too large" {
-  stops = [Stop { position: 1, weight: most }, Stop { position: 2 }]
+  stops = [stop(1, most), stop(2)]
   usual = each<Direction?>(none, :down, :up)
   expect sweep(stops, 0, usual) fails :weights
   expect least_waiting(stops, 0, usual) fails :weights
@@ -23,7 +24,7 @@ test "every call says that the weights are too large" {
 }
 
 test "every call blames the distances if the weights are too large as well" {
-  stops = [Stop { position: most / 2, weight: most }, Stop { position: -1 }]
+  stops = [stop(most / 2, most), stop(-1)]
   expect sweep(stops, 0) fails :distances
   expect least_waiting(stops, 0) fails :distances
   expect meet_deadlines(stops, 0) fails TooLarge.distances
@@ -31,7 +32,7 @@ test "every call blames the distances if the weights are too large as well" {
 }
 
 test "a list that's too large is refused as that, even if a deadline can't be met" {
-  stops = [Stop { position: 1, weight: most, deadline: -1 }, Stop { position: 2 }]
+  stops = [stop(1, most, due: -1), stop(2)]
   expect meet_deadlines(stops, 0) fails TooLarge.weights
 }
 

@@ -3,14 +3,10 @@ import linestops {
   sweep,
 }
 import random
-import ./lists { Near, Sample, busy_aisle, example, five_hundred, stops_of }
+import ./lists { Near, Sample, busy_aisle, example, five_hundred, stop, stops_of }
 import ./model { FullScore, expect_truthful }
 
 const ways: List<Direction?> = [none, :down, :up]
-
-fn stop(position: Int, weight: Int, deadline: Int? = none) -> Stop {
-  Stop { position, weight, deadline }
-}
 
 fn arrivals(route: Route) -> List<Int> { route.visits.map(visit => visit.arrival) }
 

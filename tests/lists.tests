@@ -1,6 +1,10 @@
 // Makes the stops and the lists of them that the tests plan for.
 import linestops { Stop }
 
+pub fn stop(position: Int, weight: Int = 1, due: Int? = none) -> Stop {
+  Stop { position, weight, deadline: due }
+}
+
 // With few values, stops often share a position, sit at the start, or tie.
 pub type Near = Int where -6 <= it <= 6
 pub type Light = Int where 0 <= it <= 20
@@ -8,23 +12,12 @@ pub type Soon = Int where -1 <= it <= 40
 pub data Sample { position: Near, weight: Light, deadline: Soon? }
 
 pub fn stops_of(samples: [Sample]) -> List<Stop> {
-  samples.map(each_one => Stop {
-    position: each_one.position,
-    weight: each_one.weight,
-    deadline: each_one.deadline,
-  })
+  samples.map(sample => stop(sample.position, sample.weight, sample.deadline))
 }
-
-pub fn at(positions: [Int]) -> List<Stop> { positions.map(position => Stop { position }) }
 
 // The README's example, in which only the stop at 40 has a deadline.
 pub fn example(deadline: Int?) -> List<Stop> {
-  [
-    Stop { position: -20 },
-    Stop { position: -2, weight: 10 },
-    Stop { position: 3, weight: 10 },
-    Stop { position: 40, deadline },
-  ]
+  [stop(-20), stop(-2, 10), stop(3, 10), stop(40, due: deadline)]
 }
 
 // The stops are spread evenly around 50,000, and every fourth has a deadline.

@@ -1,8 +1,9 @@
 // Gives one list to all three planning calls, to show when each keeps the sweep.
-import linestops { Direction, GaveUp, Impossible, Stop, fewest_late, least_waiting, meet_deadlines }
+import linestops { Direction, GaveUp, Impossible, fewest_late, least_waiting, meet_deadlines }
+import ./lists { stop }
 
 test "every call gives up a usual sweep that's only longer, and that takes no effort" {
-  stops = [-42, -53, -50].map(position => Stop { position, weight: 0 })
+  stops = [stop(-42, 0), stop(-53, 0), stop(-50, 0)]
   plans = [
     least_waiting(stops, -50, :up),
     meet_deadlines(stops, -50, :up),
@@ -18,12 +19,7 @@ test "every call gives up a usual sweep that's only longer, and that takes no ef
 }
 
 test "stops that are all at the start are served at once, and one that's overdue is late" {
-  stops = [
-    Stop { position: 7, weight: 3, deadline: 0 },
-    Stop { position: 7, weight: 0, deadline: -1 },
-    Stop { position: 7, weight: 2 },
-  ]
-
+  stops = [stop(7, 3, due: 0), stop(7, 0, due: -1), stop(7, 2)]
   usual = each<Direction?>(none, :down, :up)
   expect meet_deadlines(stops, 7, usual) fails Impossible {}
   for route in [least_waiting(stops, 7, usual).route, fewest_late(stops, 7, 0, usual).route] {
@@ -34,7 +30,7 @@ test "stops that are all at the start are served at once, and one that's overdue
 }
 
 test "a usual sweep that's on time but waits more is only kept by the calls that heed deadlines" {
-  stops = [Stop { position: -2 }, Stop { position: 5, deadline: 5 }]
+  stops = [stop(-2), stop(5, due: 5)]
   for plan in [meet_deadlines(stops, 0, :up), fewest_late(stops, 0, usual: :up)] {
     expect plan.route == plan.sweep and plan.sweep.order() == [1, 0]
     expect plan.route.visits.map(visit => visit.arrival) == [5, 12]

@@ -1,25 +1,26 @@
-import linestops { Direction, Stop, Weight, sweep }
-import ./lists { Near, Sample, at, stops_of }
+import linestops { Direction, Weight, sweep }
+import ./lists { Near, Sample, stop, stops_of }
 import ./model { expect_truthful }
 
 test "a sweep goes to the nearer end first" {
-  route = sweep(at([14, 3, 11, 8]), 10)
+  route = sweep([stop(14), stop(3), stop(11), stop(8)], 10)
   expect route.order() == [2, 0, 3, 1]
   expect route.visits.map(visit => visit.arrival) == [1, 4, 10, 15]
   expect route.turns == [14]
 }
 
 test "a sweep goes down first if the ends are equally far" {
-  expect sweep(at([2, -2]), 0).order() == [1, 0]
+  expect sweep([stop(2), stop(-2)], 0).order() == [1, 0]
 }
 
 test "a sweep sets out the way that it's told" {
-  expect sweep(at([14, 3, 11, 8]), 10, :down).order() == [3, 1, 2, 0]
-  expect sweep(at([12, 11]), 10, :down).turns == []
+  expect sweep([stop(14), stop(3), stop(11), stop(8)], 10, :down).order() == [3, 1, 2, 0]
+  expect sweep([stop(12), stop(11)], 10, :down).turns == []
 }
 
 test "stops at the start come first, and those that share a position keep their order" {
-  expect sweep(at([-1, 5, 0, -1, 5, 0]), 0).order() == [2, 5, 0, 3, 1, 4]
+  expect sweep([stop(-1), stop(5), stop(0), stop(-1), stop(5), stop(0)], 0).order()
+    == [2, 5, 0, 3, 1, 4]
 }
 
 test "a sweep is truthful, and turns at most once" (
@@ -50,19 +51,19 @@ test "a sweep turns at the end that it's sent to, if there are stops on both sid
 }
 
 test "no order is shorter than the plain sweep" (positions: List<Near>, start: Near) {
-  stops = positions.first_items(6).map(position => Stop { position })
+  stops = positions.first_items(6).map(position => stop(position))
   expect sweep(stops, start).distance == model.soonest_finish_of_any_order(stops, start)
 }
 
 test "numbers are accepted right up to what an Int holds" {
   most = Int.max_value()
-  expect sweep([Stop { position: most / 2, weight: most }], 0).waiting == i128(most / 2) * most
-  expect sweep(at([most, most - 3]), most - 1).distance == 4
-  expect sweep(at([Int.min_value()]), Int.min_value() + 1).distance == 1
+  expect sweep([stop(most / 2, most)], 0).waiting == i128(most / 2) * most
+  expect sweep([stop(most), stop(most - 3)], most - 1).distance == 4
+  expect sweep([stop(Int.min_value())], Int.min_value() + 1).distance == 1
 
-  expect sweep(at([most / 2, -1]), 0) fails :distances
-  expect sweep(at([Int.min_value()]), most) fails :distances
-  expect sweep([Stop { position: 1, weight: most }, Stop { position: 2 }], 0) fails :weights
+  expect sweep([stop(most / 2), stop(-1)], 0) fails :distances
+  expect sweep([stop(Int.min_value())], most) fails :distances
+  expect sweep([stop(1, most), stop(2)], 0) fails :weights
 }
 
 test "a weight from outside can be checked" { expect Weight.of(0) == 0 and Weight.of(-1) is none }

@@ -1,6 +1,6 @@
 import linestops { Direction, Route, Stop, least_waiting, sweep }
 import random
-import ./lists { Near, Sample, at, example, stops_of }
+import ./lists { Near, Sample, example, stop, stops_of }
 import ./model { Score, expect_truthful }
 
 test "it turns back for heavy stops, and leaves light ones for later" {
@@ -13,23 +13,19 @@ test "it turns back for heavy stops, and leaves light ones for later" {
 }
 
 test "with no stops, or all on one side, it's the sweep" {
-  stops = at(each<List<Int>>([], [0, 0], [4, 1, 9], [-4, 0, -9]))
+  stops = each<List<Int>>([], [0, 0], [4, 1, 9], [-4, 0, -9]).map(position => stop(position))
   expect least_waiting(stops, 0).route == sweep(stops, 0)
 }
 
 test "it lists the deadlines that it misses" {
-  stops = [Stop { position: -1, deadline: 1 }, Stop { position: 2, weight: 9 }]
+  stops = [stop(-1, due: 1), stop(2, 9)]
   expect least_waiting(stops, 0).route.late().map(visit => visit.index) == [0]
-}
-
-fn weighed(stops: [(Int, Int)]) -> List<Stop> {
-  stops.map(((position, weight)) => Stop { position, weight })
 }
 
 fn arrivals(route: Route) -> List<Int> { route.visits.map(visit => visit.arrival) }
 
 test "stops that are in no hurry are served the shorter way round" {
-  plan = least_waiting(weighed([(-1, 1), (5, 1), (6, 0), (-1000, 0)]), 0)
+  plan = least_waiting([stop(-1, 1), stop(5, 1), stop(6, 0), stop(-1000, 0)], 0)
   expect plan.route.order() == [0, 1, 2, 3]
   expect arrivals(plan.route) == [1, 7, 8, 1014] and plan.route.turns == [-1, 6]
   expect plan.route.distance == 1014 and plan.route.waiting == 8
@@ -37,14 +33,14 @@ test "stops that are in no hurry are served the shorter way round" {
 }
 
 test "no saving in distance is worth more waiting" {
-  route = least_waiting(weighed([(-1, 1), (5, 1), (6, 0), (-1000, 1)]), 0).route
+  route = least_waiting([stop(-1, 1), stop(5, 1), stop(6, 0), stop(-1000, 1)], 0).route
   expect route.order() == [0, 1, 3, 2]
   expect arrivals(route) == [1, 7, 1012, 2018] and route.turns == [-1, 5, -1000]
   expect route.distance == 2018 and route.waiting == 1020
 }
 
 test "a tie goes to the shorter order when no weight is 0" {
-  plan = least_waiting(weighed([(-3, 2), (1, 3), (3, 1)]), 0)
+  plan = least_waiting([stop(-3, 2), stop(1, 3), stop(3, 1)], 0)
   expect plan.route.order() == [1, 2, 0]
   expect arrivals(plan.route) == [1, 3, 9] and plan.route.turns == [3]
   expect plan.route.distance == 9 and plan.route.waiting == 24
@@ -52,14 +48,15 @@ test "a tie goes to the shorter order when no weight is 0" {
 }
 
 test "a tie goes to the shorter order even if it turns more often" {
-  route = least_waiting(at([-20, -10, -2, 7]), 0).route
+  route = least_waiting([stop(-20), stop(-10), stop(-2), stop(7)], 0).route
   expect route.order() == [2, 3, 1, 0]
   expect arrivals(route) == [2, 11, 28, 38] and route.turns == [-2, 7]
   expect route.distance == 38 and route.waiting == 79
 }
 
 test "a tie goes to the shorter order with stops at the start and at one position" {
-  route = least_waiting(weighed([(86, 0), (117, 1), (100, 3), (120, 0), (117, 1)]), 100).route
+  route =
+    least_waiting([stop(86, 0), stop(117, 1), stop(100, 3), stop(120, 0), stop(117, 1)], 100).route
   expect route.order() == [2, 1, 4, 3, 0]
   expect arrivals(route) == [0, 17, 17, 20, 54] and route.turns == [120]
   expect route.distance == 54 and route.waiting == 34
@@ -68,13 +65,13 @@ test "a tie goes to the shorter order with stops at the start and at one positio
 test "a tie goes to the shorter order with huge distances and weights" {
   (far, heavy) = (10.pow(17), 10.pow(18))
   route =
-    least_waiting(weighed([(-3 * far, 2 * heavy), (far, 3 * heavy), (3 * far, heavy)]), 0).route
+    least_waiting([stop(-3 * far, 2 * heavy), stop(far, 3 * heavy), stop(3 * far, heavy)], 0).route
   expect route.order() == [1, 2, 0]
   expect route.distance == 9 * far and route.waiting == i128(24) * far * heavy
 }
 
 test "a deadline doesn't break a tie" {
-  plan = least_waiting([Stop { position: -1 }, Stop { position: 1, deadline: 1 }], 0)
+  plan = least_waiting([stop(-1), stop(1, due: 1)], 0)
   expect plan.route == plan.sweep
   expect plan.route.order() == [0, 1] and arrivals(plan.route) == [1, 3]
   expect plan.route.late().map(visit => visit.index) == [1]
@@ -138,11 +135,11 @@ test "it agrees with the textbook method on routes with many ties" {
 test "the largest distances and weights give an exact total" {
   far = Int.max_value() / 4
   heavy = Int.max_value() / 2
-  stops = [Stop { position: -far, weight: heavy }, Stop { position: far, weight: heavy + 1 }]
+  stops = [stop(-far, heavy), stop(far, heavy + 1)]
   route = least_waiting(stops, 0).route
   expect route.order() == [1, 0]
   expect route.waiting == i128(heavy + 1) * far + i128(heavy) * 3 * far
-  expect least_waiting(stops + [Stop { position: 0 }], 0) fails :weights
+  expect least_waiting(stops + [stop(0)], 0) fails :weights
 }
 
 test "it's measured against the usual sweep, and may set out the other way" {
@@ -155,7 +152,7 @@ test "it's measured against the usual sweep, and may set out the other way" {
 }
 
 test "a tie goes to the usual sweep, even if that misses a deadline" {
-  stops = [Stop { position: -1, deadline: each<Int?>(none, 1) }, Stop { position: 1 }]
+  stops = [stop(-1, due: each<Int?>(none, 1)), stop(1)]
   plan = least_waiting(stops, 0, usual: :up)
   expect plan.route == plan.sweep and plan.route.order() == [1, 0]
   expect arrivals(plan.route) == [1, 3] and plan.route.turns == [1]
@@ -165,19 +162,19 @@ test "a tie goes to the usual sweep, even if that misses a deadline" {
 }
 
 test "a usual sweep that waits no more is given up for a shorter route" {
-  plan = least_waiting(weighed([(-1, 1), (3, 3)]), 0, :up)
+  plan = least_waiting([stop(-1, 1), stop(3, 3)], 0, :up)
   expect plan.route.order() == [0, 1]
   expect plan.waiting_saved() == 0 and plan.extra_distance() == -2
 }
 
 test "the usual sweep goes straight the other way if no stop lies its way" {
-  plan = least_waiting(weighed([(-7, 1), (-3, 2), (0, 1)]), 0, :up)
+  plan = least_waiting([stop(-7, 1), stop(-3, 2), stop(0, 1)], 0, :up)
   expect plan.route == plan.sweep and plan.route.order() == [2, 1, 0]
   expect arrivals(plan.route) == [0, 3, 7] and plan.route.turns == []
 }
 
 test "nothing is saved if the usual sweep is already the best order" {
-  stops = weighed([(-9, 10), (2, 1)])
+  stops = [stop(-9, 10), stop(2, 1)]
   plan = least_waiting(stops, 0, :down)
   expect plan.route == plan.sweep and plan.route.order() == [0, 1]
   expect plan.route.distance == 20 and plan.route.waiting == 110
