@@ -1,3 +1,5 @@
+import ./tests/routes { arrivals, late_stops }
+
 fn through(start: Int, stops: [Stop]) -> Route {
   travel(start, List.filled_by(stops.size, index => Entry { index, stop: stops[index] }))
 }
@@ -9,7 +11,7 @@ fn turns_through(start: Int, positions: [Int]) -> List<Int> {
 test "arrivals add up the distances, and waiting weighs them" {
   route = through(10, [Stop { position: 13, weight: 2 }, Stop { position: 8, weight: 5 }])
   expect route.order() == [0, 1]
-  expect route.visits.map(visit => visit.arrival) == [3, 8]
+  expect arrivals(route) == [3, 8]
   expect route.distance == 8
   expect route.waiting == 2 * 3 + 5 * 8
 }
@@ -33,5 +35,5 @@ test "a turn is found at either end of the Ints" {
 
 test "arriving at the deadline is on time, and one unit later isn't" {
   route = through(0, [Stop { position: 3, deadline: 3 }, Stop { position: 5, deadline: 4 }])
-  expect route.late().map(visit => visit.index) == [1]
+  expect late_stops(route) == [1]
 }

@@ -2,6 +2,7 @@ import linestops { Direction, Impossible, Plan, Stop, meet_deadlines, sweep }
 import random
 import ./lists { Near, Sample, example, stop, stops_of }
 import ./model { expect_truthful }
+import ./routes { arrivals, late_stops }
 
 // Expects a truthful route that's on time and finishes then, or else a refusal if there's no time.
 // With a direction, it's the same route, unless that sweep is on time and finishes then too.
@@ -33,7 +34,7 @@ test "it turns as often as the deadlines force it to" {
   plan = meet_deadlines([stop(-1, due: 1), stop(2, due: 4), stop(-3, due: 9), stop(4, due: 16)], 0)
   expect plan.route.order() == [0, 1, 2, 3]
   expect plan.route.turns == [-1, 2, -3]
-  expect plan.sweep.late().map(visit => visit.index) == [1]
+  expect late_stops(plan.sweep) == [1]
   expect plan.extra_distance() == 6
 }
 
@@ -52,7 +53,7 @@ test "one unit less makes that impossible" {
 
 test "the README's example goes up first, to meet its one deadline" {
   route = meet_deadlines(example(50), 0).route
-  expect route.visits.map(visit => visit.arrival) == [3, 40, 82, 100]
+  expect arrivals(route) == [3, 40, 82, 100]
   expect route.turns == [40]
 }
 
@@ -145,7 +146,7 @@ test "nothing is saved if the deadlines call for the usual sweep" {
 test "a tie goes to the usual sweep" {
   plan = meet_deadlines([stop(-1), stop(1)], 0, usual: :up)
   expect plan.route == plan.sweep and plan.route.order() == [1, 0]
-  expect plan.route.visits.map(visit => visit.arrival) == [1, 3] and plan.route.turns == [1]
+  expect arrivals(plan.route) == [1, 3] and plan.route.turns == [1]
   expect meet_deadlines([stop(-1), stop(1)], 0, each<Direction?>(none, :down)).route.order()
     == [0, 1]
 }
@@ -159,7 +160,7 @@ test "the usual sweep is kept if it finishes as soon as a route with more turns"
 
 test "a usual sweep that's late is given up" {
   plan = meet_deadlines([stop(-1, due: 1), stop(1)], 0, :up)
-  expect plan.sweep.order() == [1, 0] and plan.sweep.late().map(visit => visit.index) == [0]
+  expect plan.sweep.order() == [1, 0] and late_stops(plan.sweep) == [0]
   expect plan.route.order() == [0, 1] and plan.route.late().is_empty()
   expect plan.waiting_saved() == 0 and plan.extra_distance() == 0
 }
@@ -174,5 +175,5 @@ test "the usual sweep goes straight the other way if no stop lies its way" {
   stops = [stop(-7), stop(-3, 2), stop(0)]
   plan = meet_deadlines(stops, 0, :up)
   expect plan.route == plan.sweep and plan.route.order() == [2, 1, 0]
-  expect plan.route.visits.map(visit => visit.arrival) == [0, 3, 7] and plan.route.turns == []
+  expect arrivals(plan.route) == [0, 3, 7] and plan.route.turns == []
 }

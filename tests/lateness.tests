@@ -5,12 +5,9 @@ import linestops {
 import random
 import ./lists { Near, Sample, busy_aisle, example, five_hundred, stop, stops_of }
 import ./model { FullScore, expect_truthful }
+import ./routes { arrivals, late_stops }
 
 const ways: List<Direction?> = [none, :down, :up]
-
-fn arrivals(route: Route) -> List<Int> { route.visits.map(visit => visit.arrival) }
-
-fn late_stops(route: Route) -> List<Size> { route.late().map(visit => visit.index) }
 
 test "it's on time, and waits less than the route that only meets the deadlines" {
   plan = fewest_late(example(50), 0)

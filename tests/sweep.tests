@@ -1,11 +1,12 @@
 import linestops { Direction, Weight, sweep }
 import ./lists { Near, Sample, stop, stops_of }
 import ./model { expect_truthful }
+import ./routes { arrivals }
 
 test "a sweep goes to the nearer end first" {
   route = sweep([stop(14), stop(3), stop(11), stop(8)], 10)
   expect route.order() == [2, 0, 3, 1]
-  expect route.visits.map(visit => visit.arrival) == [1, 4, 10, 15]
+  expect arrivals(route) == [1, 4, 10, 15]
   expect route.turns == [14]
 }
 

@@ -2,11 +2,12 @@ import linestops { Direction, Route, Stop, least_waiting, sweep }
 import random
 import ./lists { Near, Sample, example, stop, stops_of }
 import ./model { Score, expect_truthful }
+import ./routes { arrivals, late_stops }
 
 test "it turns back for heavy stops, and leaves light ones for later" {
   plan = least_waiting(example(none), 0)
   expect plan.route.order() == [1, 2, 0, 3]
-  expect plan.route.visits.map(visit => visit.arrival) == [2, 7, 30, 90]
+  expect arrivals(plan.route) == [2, 7, 30, 90]
   expect plan.route.turns == [-2, 3, -20]
   expect plan.route.waiting == 210 and plan.sweep.waiting == 550
   expect plan.waiting_saved() == 340 and plan.extra_distance() == 10
@@ -19,10 +20,8 @@ test "with no stops, or all on one side, it's the sweep" {
 
 test "it lists the deadlines that it misses" {
   stops = [stop(-1, due: 1), stop(2, 9)]
-  expect least_waiting(stops, 0).route.late().map(visit => visit.index) == [0]
+  expect late_stops(least_waiting(stops, 0).route) == [0]
 }
-
-fn arrivals(route: Route) -> List<Int> { route.visits.map(visit => visit.arrival) }
 
 test "stops that are in no hurry are served the shorter way round" {
   plan = least_waiting([stop(-1, 1), stop(5, 1), stop(6, 0), stop(-1000, 0)], 0)
@@ -74,7 +73,7 @@ test "a deadline doesn't break a tie" {
   plan = least_waiting([stop(-1), stop(1, due: 1)], 0)
   expect plan.route == plan.sweep
   expect plan.route.order() == [0, 1] and arrivals(plan.route) == [1, 3]
-  expect plan.route.late().map(visit => visit.index) == [1]
+  expect late_stops(plan.route) == [1]
 }
 
 fn expect_score(route: Route, score: Score) {
@@ -156,8 +155,7 @@ test "a tie goes to the usual sweep, even if that misses a deadline" {
   plan = least_waiting(stops, 0, usual: :up)
   expect plan.route == plan.sweep and plan.route.order() == [1, 0]
   expect arrivals(plan.route) == [1, 3] and plan.route.turns == [1]
-  expect plan.route.late().map(visit => visit.index)
-    == if stops[0].deadline is none { [] } else { [0] }
+  expect late_stops(plan.route) == if stops[0].deadline is none { [] } else { [0] }
   expect least_waiting(stops, 0, each<Direction?>(none, :down)).route.order() == [0, 1]
 }
 
