@@ -3,7 +3,7 @@ import linestops {
   sweep,
 }
 import random
-import ./lists { Near, Sample, busy_aisle, example, five_hundred, stop, stops_of }
+import ./lists { Near, Sample, busy_aisle, example, five_hundred, scaled, stop, stops_of }
 import ./model { FullScore, expect_truthful }
 import ./routes { arrivals, late_stops }
 
@@ -52,14 +52,6 @@ test "a full tie goes to the sweep" {
   plan = fewest_late([stop(-1, 1, 2), stop(1, 1, 2)], 0)
   expect plan.route == plan.sweep and plan.route.order() == [0, 1]
   expect arrivals(plan.route) == [1, 3] and late_stops(plan.route) == [1]
-}
-
-fn scaled(stops: [Stop], far: Int, heavy: Int) -> List<Stop> {
-  stops.map(small => Stop {
-    position: small.position * far,
-    weight: small.weight * heavy,
-    deadline: small.deadline.map(deadline => deadline * far),
-  })
 }
 
 test "huge numbers give an exact answer, until they're too large" {

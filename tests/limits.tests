@@ -1,20 +1,21 @@
 // Small cases are stretched until they only just fit, and their answers have to stretch with them.
 import linestops { Impossible, Route, Stop, fewest_late, least_waiting, meet_deadlines }
-import ./lists { Sample, stops_of }
+import ./lists { Sample, scaled, stops_of }
 import ./model
 
-fn largest_stretch(stops: [Stop]) -> Int {
-  Int.max_value() / max(stops.sum(stop => 2 * stop.position.abs()), 1)
+// The most that the distances, and then the weights, can be multiplied by and still fit.
+fn largest_scale(stops: [Stop]) -> (Int, Int) {
+  trips = stops.sum(stop => 2 * stop.position.abs())
+  weight = stops.sum(stop => stop.weight)
+  (Int.max_value() / max(trips, 1), Int.max_value() / max(weight, 1))
 }
 
 test "least waiting is exact with the largest distances and weights" (samples: List<Sample>) {
   stops = stops_of(samples)
-  stretch = largest_stretch(stops)
-  load = Int.max_value() / max(stops.sum(stop => stop.weight), 1)
-  large = stops.map(stop => Stop { position: stop.position * stretch, weight: stop.weight * load })
-  route = least_waiting(large, 0).route
+  (far, heavy) = largest_scale(stops)
+  route = least_waiting(scaled(stops, far, heavy), 0).route
   (waiting, distance) = model.best_score_by_stretches(stops, 0)
-  expect route.waiting == i128(waiting) * stretch * load and route.distance == distance * stretch
+  expect route.waiting == i128(waiting) * far * heavy and route.distance == distance * far
 }
 
 test "a tie goes to the shorter order when the round trips only just fit" {
@@ -33,16 +34,10 @@ test "a tie goes to the shorter order when the round trips only just fit" {
 
 test "deadlines are exact with the largest distances" (samples: List<Sample>) {
   stops = stops_of(samples)
-  stretch = largest_stretch(stops)
-
-  // No route is as long as the largest Int, so that stands for any later deadline.
-  large = stops.map(stop => Stop {
-    position: stop.position * stretch,
-    deadline: stop.deadline.map(deadline => deadline.checked_mul(stretch) else Int.max_value()),
-  })
-
+  (far, _) = largest_scale(stops)
+  large = scaled(stops, far, 1)
   if model.soonest_finish_by_stretches(stops, 0) is some(finish) {
-    expect meet_deadlines(large, 0).route.distance == finish * stretch
+    expect meet_deadlines(large, 0).route.distance == finish * far
   } else {
     expect meet_deadlines(large, 0) fails Impossible {}
   }
@@ -50,18 +45,11 @@ test "deadlines are exact with the largest distances" (samples: List<Sample>) {
 
 test "fewest late is exact with the largest distances and weights" (samples: List<Sample>) {
   stops = stops_of(samples)
-  stretch = largest_stretch(stops)
-  load = Int.max_value() / max(stops.sum(stop => stop.weight), 1)
-  large = stops.map(stop => Stop {
-    position: stop.position * stretch,
-    weight: stop.weight * load,
-    deadline: stop.deadline.map(deadline => deadline.checked_mul(stretch) else Int.max_value()),
-  })
-
-  route = fewest_late(large, 0).route
+  (far, heavy) = largest_scale(stops)
+  route = fewest_late(scaled(stops, far, heavy), 0).route
   (late, waiting, distance) = model.best_full_score_by_times(stops, 0)
   expect route.late().size == late
-  expect route.waiting == i128(waiting) * stretch * load and route.distance == distance * stretch
+  expect route.waiting == i128(waiting) * far * heavy and route.distance == distance * far
 }
 
 fn expect_moved(moved: Route, route: Route, shift: Int) {

@@ -15,6 +15,16 @@ pub fn stops_of(samples: [Sample]) -> List<Stop> {
   samples.map(sample => stop(sample.position, sample.weight, sample.deadline))
 }
 
+// Multiplies the positions and deadlines by `far`, and the weights by `heavy`. No route is as long
+// as the largest Int, so that stands for any later deadline.
+pub fn scaled(stops: [Stop], far: Int, heavy: Int) -> List<Stop> {
+  stops.map(small => Stop {
+    position: small.position * far,
+    weight: small.weight * heavy,
+    deadline: small.deadline.map(deadline => deadline.checked_mul(far) else Int.max_value()),
+  })
+}
+
 // The README's example, in which only the stop at 40 has a deadline.
 pub fn example(deadline: Int?) -> List<Stop> {
   [stop(-20), stop(-2, 10), stop(3, 10), stop(40, due: deadline)]
