@@ -41,7 +41,7 @@ pub fn on_time(stops: [Stop], start: Int, usual: Direction?) -> (i128, Int) {
   (plan.waiting_saved(), plan.extra_distance())
 }
 
-// This is README.md's example.
+// This is README.md's example of relying on the calls not to panic.
 pub fn compare(stops: [Stop], start: Int) -> (i128, Int)? {
   claim never panics
 
