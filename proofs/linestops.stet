@@ -47,6 +47,9 @@ proof fn least_waiting_route_needs_no_search(stops: [Stop], start: Int, usual: D
     found is not none
   }
 
+  // With this direction, it returns the search's route or this sweep, and the shortcut tries both.
   direction_only_settles_ties(stops, start, usual)
+
+  // With no direction, it returns the search's route.
   direction_only_settles_ties(stops, start, none)
 }
