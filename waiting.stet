@@ -22,7 +22,7 @@ import ./route { grows_outward, stops_in }
 import ./rules { duration, gap, nearer_way, position_after, total_waiting, total_weight }
 import ./side { Side, distances_fit, has_ties_in_order, weight_splits }
 import ./stop { Entry, Stop }
-import ./track { Track }
+import ./track { Track, reordering_lists_each_once }
 import ./trail { Trail, are_linked, go_together, path, whole_path, zigzag, zigzag_reorders_stops }
 
 // The search on one side. It settles the places in order, going outward.

@@ -240,12 +240,14 @@ proof fn sweep_costs_one_turn(track: Track, near: Search, far: Search) {
     == direct_waiting(start, track.stops) + 2 * near.side.length() * far.beyond[0]
   claim duration(start, order) <= 2 * near.side.length() + far.side.length()
 
+  // Without this, it takes a long search to see that the sweep has every stop.
+  reordering_lists_each_once(track.swept(near.side.direction), track.entries(), track.stops)
+
   total = total_weight(stops_in(track.at_start)) + near.beyond[0] + far.beyond[0]
   before = stops_in(track.at_start + near.side.entries)
   (end, far_end) = (near.side.end(), far.side.end())
   prove before == stops_in(track.at_start) + stops_in(near.side.run(0, end))
   prove order == before + stops_in(far.side.run(0, far_end))
-  prove is_permutation(order, track.stops)
   prove near.beyond[end] == 0 and far.beyond[far_end] == 0
   runs.staying_costs_nothing(start, total, stops_in(track.at_start))
   if end > 0 {
