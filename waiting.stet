@@ -59,7 +59,8 @@ pub fn least_waiting_order(track: Track) -> List<Entry> {
     }
   }
 
-  // A tie goes to the plain sweep.
+  // A tie goes to the plain sweep. That's how the shortcut covers `least_waiting`'s route for no
+  // direction, even when it's given one.
   spec plain = track.swept(nearer_way(track.start, track.stops))
   claim if total_waiting(track.start, stops_in(plain))
       <= total_waiting(track.start, stops_in(result)) {
